@@ -1,0 +1,2 @@
+# ellipsoid
+A Stet package for positions on a flattened globe. SPEC.md describes it.
