@@ -4,8 +4,19 @@
 pub table Invalid | rule: Str {
   radius          | "a radius must be finite and more than 0"
   flattening      | "a flattening must be at least 0 and less than 1"
+  latitude        | "a latitude must be from -90 to 90 degrees"
+  longitude       | "a longitude must be finite"
+  height          | "a height must be finite"
+  coordinate      | "a coordinate must be finite"
 }
 
 pub Invalid is Shown {
   fn text(self) -> Text { @rule }
+}
+
+// The input was finite, but the answer or a step toward it is too large for an F64.
+pub data Overflow {}
+
+pub Overflow is Shown {
+  fn text(self) -> Text { "a length is too large for a 64-bit float" }
 }

@@ -1,0 +1,21 @@
+// Trigonometry in degrees.
+
+// Returns the sine and the cosine. They're exact at every right angle, as they can't be in
+// radians, so a pole lies on the polar axis and not a nanometer beside it.
+pub fn sin_cos(degrees: F64) -> (F64, F64) {
+  quarter_turns = (degrees / 90.0).round()
+  rest = (degrees - 90.0 * quarter_turns).to_radians()
+  (sin, cos) = (rest.sin(), rest.cos())
+  quadrant = quarter_turns.floor_mod(4.0)
+
+  if quadrant == 0.0 { return (sin, cos) }
+  if quadrant == 1.0 { return (cos, -sin) }
+  if quadrant == 2.0 { return (-sin, -cos) }
+  (-cos, sin)
+}
+
+// Returns the same direction as an angle above -180 and up to 180. Nothing is rounded.
+pub fn wrap_longitude(degrees: F64) -> F64 {
+  rest = degrees % 360.0
+  if rest > 180.0 { rest - 360.0 } else if rest <= -180.0 { rest + 360.0 } else { rest }
+}

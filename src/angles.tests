@@ -1,0 +1,26 @@
+test "right angles are exact" {
+  expect sin_cos(0.0) == (0.0, 1.0)
+  expect sin_cos(90.0) == (1.0, 0.0)
+  expect sin_cos(180.0) == (0.0, -1.0)
+  expect sin_cos(-90.0) == (-1.0, 0.0)
+  expect sin_cos(-180.0) == (0.0, -1.0)
+}
+
+test "sin_cos agrees with radians in every quadrant" {
+  for step in -52..=52 {
+    degrees = F64(step) * 7.0
+    (sin, cos) = sin_cos(degrees)
+    expect sin.is_near(degrees.to_radians().sin(), 1e-15)
+    expect cos.is_near(degrees.to_radians().cos(), 1e-15)
+  }
+}
+
+test "a longitude wraps without rounding" {
+  expect wrap_longitude(-0.1) == -0.1
+  expect wrap_longitude(180.0) == 180.0
+  expect wrap_longitude(-180.0) == 180.0
+  expect wrap_longitude(190.0) == -170.0
+  expect wrap_longitude(-190.0) == 170.0
+  expect wrap_longitude(720.5) == 0.5
+  expect wrap_longitude(1e22) == -80.0
+}

@@ -1,0 +1,76 @@
+// The forms of a position, and the conversions among them.
+
+import vectors { Vec3, vec3 }
+import ./angles
+import ./failures { Invalid, Overflow }
+import ./geocentric
+import ./systems { System }
+
+// A latitude north and a longitude east, with a height above the ellipsoid along its normal.
+pub type Geographic {
+  pub readonly system: System,
+  pub readonly latitude: F64,
+  pub readonly longitude: F64,
+  pub readonly height: F64,
+} where -180.0 < longitude <= 180.0
+  claim -90.0 <= @latitude <= 90.0 and @height.is_finite()
+  claim if @latitude == 90.0 or @latitude == -90.0 { @longitude == 0.0 }
+
+// Coordinates from the planet's center. x points to latitude 0 and longitude 0, y to longitude 90,
+// and z to the north pole.
+pub type Centered {
+  pub readonly system: System,
+  pub readonly x: F64,
+  pub readonly y: F64,
+  pub readonly z: F64,
+}
+  claim @x.is_finite() and @y.is_finite() and @z.is_finite()
+
+pub Geographic is Equal
+pub Centered is Equal
+
+// Any finite longitude is accepted. It's stored as an angle above -180 and up to 180, or as 0 at a
+// pole.
+pub fn Geographic.new(
+  take system: System,
+  latitude: F64,
+  longitude: F64,
+  height: F64 = 0.0,
+) -> Geographic fails Invalid {
+  claim succeeds == (-90.0 <= latitude <= 90.0 and longitude.is_finite() and height.is_finite())
+  claim if succeeds { identical(result.system, old system) }
+  claim if succeeds { result.latitude == latitude and result.height == height }
+
+  if not (-90.0 <= latitude <= 90.0) { fail Invalid.latitude }
+  if not longitude.is_finite() { fail Invalid.longitude }
+  if not height.is_finite() { fail Invalid.height }
+  geographic(system, latitude, longitude, height)
+}
+
+fn geographic(take system: System, latitude: F64, longitude: F64, height: F64) -> Geographic {
+  require -90.0 <= latitude <= 90.0, height.is_finite()
+
+  meridian = if latitude.abs() == 90.0 { 0.0 } else { angles.wrap_longitude(longitude) }
+  Geographic { system, latitude, longitude: meridian, height }
+}
+
+pub fn Geographic.to_centered(self) -> Centered fails Overflow {
+  claim if succeeds { identical(result.system, @system) }
+
+  centered(@system, geocentric.to_point(@system.ellipsoid, @latitude, @longitude, @height))
+}
+
+pub fn Centered.new(take system: System, x: F64, y: F64, z: F64) -> Centered fails Invalid {
+  claim succeeds == (x.is_finite() and y.is_finite() and z.is_finite())
+  claim if succeeds { identical(result.system, old system) }
+  claim if succeeds { result.x == x and result.y == y and result.z == z }
+
+  if not vec3(x, y, z).is_finite() { fail Invalid.coordinate }
+  Centered { system, x, y, z }
+}
+
+// Wraps a point that was worked out from finite numbers.
+fn centered(take system: System, point: Vec3<F64>) -> Centered {
+  if not point.is_finite() { fail Overflow {} }
+  Centered { system, x: point.x, y: point.y, z: point.z }
+}

@@ -1,0 +1,29 @@
+import ellipsoid { Centered, Ellipsoid, Geographic, System }
+
+pub fn wgs84() -> System { System("WGS 84", Ellipsoid(6378137.0, 1.0 / 298.257223563)) }
+
+pub fn osgb36() -> System { System("OSGB36", Ellipsoid(6377563.396, 1.0 / 299.3249646)) }
+
+// A globe of radius 1.
+pub fn globe(flattening: F64) -> System { System("globe", Ellipsoid(1.0, flattening)) }
+
+pub fn degrees(whole: F64, minutes: F64, seconds: F64) -> F64 {
+  whole + minutes / 60.0 + seconds / 3600.0
+}
+
+// The straight distance between two points of one system.
+pub fn gap(a: Centered, b: Centered) -> F64 {
+  require a.system == b.system
+
+  (a.x - b.x).hypot(a.y - b.y).hypot(a.z - b.z)
+}
+
+// Generated floats are seldom in range, so tests draw these whole numbers and scale them.
+pub type Percent = Int where 0 <= it <= 99
+pub type LatitudeTenths = Int where -900 <= it <= 900
+pub type LongitudeTenths = Int where -1799 <= it <= 1800
+pub data Place { latitude: LatitudeTenths, longitude: LongitudeTenths }
+
+pub fn Place.on(self, system: System, height: F64 = 0.0) -> Geographic {
+  Geographic(system, F64(@latitude) / 10.0, F64(@longitude) / 10.0, height)
+}
