@@ -4,6 +4,7 @@
 pub module
 
 import ./src/failures
+import ./src/iteration
 import ./src/positions
 import ./src/systems
 
@@ -15,6 +16,11 @@ pub type System = systems.System
 pub type Geographic = positions.Geographic
 pub type Centered = positions.Centered
 
+// The most steps that an iteration may take, and what it's looking for.
+pub type Limit = iteration.Limit
+pub type Goal = iteration.Goal
+
 // What a call can fail with.
 pub type Invalid = failures.Invalid
+pub type NotSettled = iteration.NotSettled
 pub type Overflow = failures.Overflow

@@ -2,6 +2,7 @@
 
 import vectors { Vec3, vec3 }
 import ./angles { sin_cos }
+import ./iteration { Limit, NotSettled }
 import ./systems { Ellipsoid }
 
 pub fn to_point(ellipsoid: Ellipsoid, latitude: F64, longitude: F64, height: F64) -> Vec3<F64> {
@@ -21,4 +22,60 @@ pub fn reduced_latitude(ellipsoid: Ellipsoid, latitude: F64) -> (F64, F64) {
   squashed = ellipsoid.axis_ratio() * sin
   length = squashed.hypot(cos)
   (squashed / length, cos / length)
+}
+
+// Returns the latitude of the nearest point of the surface, and the height above it, for a point
+// that's `from_axis` away from the polar axis. If two are nearest, it's the northern one.
+pub fn latitude_and_height(ellipsoid: Ellipsoid, from_axis: F64, z: F64, limit: Limit) -> (F64, F64)
+    fails NotSettled {
+  (sin_reduced, cos_reduced) = if from_axis == 0.0 {
+    (1.0, 0.0)
+  } else {
+    nearest_on_meridian(ellipsoid, from_axis, z.abs(), limit)
+  }
+
+  // The height is measured along the normal, so a small error in the latitude hardly changes it.
+  outward = ellipsoid.axis_ratio() * cos_reduced
+  length = sin_reduced.hypot(outward)
+  height = (from_axis - ellipsoid.radius * cos_reduced) * (outward / length)
+    + (z.abs() - ellipsoid.polar_radius() * sin_reduced) * (sin_reduced / length)
+
+  latitude = sin_reduced.atan2(outward).to_degrees()
+  (if z < 0.0 { -latitude } else { latitude }, height)
+}
+
+// Returns the sine and cosine of the nearest surface point's reduced latitude, for z >= 0.
+//
+// With q = z * axis_ratio and c = radius * eccentricity_squared, they are q / k and
+// from_axis / (k + c), for the one k > 0 that makes their squares add up to 1. Newton's method on
+// 1 / hypot(sine, cosine) climbs to that k from below without overshooting, on any globe. The
+// usual iteration on the latitude itself can go astray on a flat one, or deep inside.
+fn nearest_on_meridian(ellipsoid: Ellipsoid, from_axis: F64, z: F64, limit: Limit) -> (F64, F64) {
+  // Only the ratios matter, and scaling them keeps the steps from overflowing.
+  squashed = z * ellipsoid.axis_ratio()
+  core = ellipsoid.radius * ellipsoid.eccentricity_squared()
+  unit = max(max(from_axis, squashed), core)
+  (p, q, c) = (from_axis / unit, squashed / unit, core / unit)
+
+  // In the equator's plane, k may be 0. Within c of the center, the equator isn't the nearest.
+  if q < F64.smallest_normal() {
+    cos = if p < c { p / c } else { 1.0 }
+    return (((1.0 - cos) * (1.0 + cos)).sqrt(), cos)
+  }
+
+  root = iteration.settle(:latitude, limit, max(q, p.hypot(q) - c), k => newton_step(p, q, c, k))
+
+  // The step that showed it had settled doubles the digits that are right, so it's kept.
+  k = newton_step(p, q, c, root)
+  (q / k, p / (k + c))
+}
+
+fn newton_step(p: F64, q: F64, c: F64, k: F64) -> F64 {
+  (sin, cos) = (q / k, p / (k + c))
+  squared = sin * sin + cos * cos
+  excess = squared.sqrt() - 1.0
+
+  // Where k is far smaller than c, rounding hides its last digits, and further steps are noise.
+  if excess <= F64.epsilon() { return k }
+  k + excess * squared / (sin * sin / k + cos * cos / (k + c))
 }

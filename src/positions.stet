@@ -4,6 +4,7 @@ import vectors { Vec3, vec3 }
 import ./angles
 import ./failures { Invalid, Overflow }
 import ./geocentric
+import ./iteration { Limit, NotSettled, default_limit }
 import ./systems { System }
 
 // A latitude north and a longitude east, with a height above the ellipsoid along its normal.
@@ -73,4 +74,20 @@ pub fn Centered.new(take system: System, x: F64, y: F64, z: F64) -> Centered fai
 fn centered(take system: System, point: Vec3<F64>) -> Centered {
   if not point.is_finite() { fail Overflow {} }
   Centered { system, x: point.x, y: point.y, z: point.z }
+}
+
+// Finds the nearest point of the surface, in at most `limit` steps. The default is ample.
+pub fn Centered.to_geographic(self, limit: Limit = default_limit) -> Geographic
+    fails NotSettled | Overflow {
+  claim if succeeds { identical(result.system, @system) }
+  claim if succeeds and @x == 0.0 and @y == 0.0 { result.longitude == 0.0 }
+
+  from_axis = @x.hypot(@y)
+  if not from_axis.is_finite() { fail Overflow {} }
+  (latitude, height) = geocentric.latitude_and_height(@system.ellipsoid, from_axis, @z, limit)
+  if not height.is_finite() { fail Overflow {} }
+
+  // On the axis, atan2 would go by the signs of the zeros.
+  longitude = if @x == 0.0 and @y == 0.0 { 0.0 } else { @y.atan2(@x).to_degrees() }
+  geographic(@system, latitude, longitude, height)
 }
