@@ -8,6 +8,7 @@ pub table Invalid | rule: Str {
   longitude       | "a longitude must be finite"
   height          | "a height must be finite"
   coordinate      | "a coordinate must be finite"
+  shift           | "a shift must be finite, with a scale above -1,000,000 ppm"
 }
 
 pub Invalid is Shown {
