@@ -6,6 +6,8 @@ pub module
 import ./src/failures
 import ./src/iteration
 import ./src/positions
+import ./src/registry
+import ./src/shifts
 import ./src/systems
 
 // The shape of a globe, and a named reference system that uses one.
@@ -16,11 +18,17 @@ pub type System = systems.System
 pub type Geographic = positions.Geographic
 pub type Centered = positions.Centered
 
+// The shifts that connect systems.
+pub type Shift = shifts.Shift
+pub type Registry = registry.Registry
+
 // The most steps that an iteration may take, and what it's looking for.
 pub type Limit = iteration.Limit
 pub type Goal = iteration.Goal
 
 // What a call can fail with.
 pub type Invalid = failures.Invalid
+pub type Conflict = registry.Conflict
+pub type NotConnected = registry.NotConnected
 pub type NotSettled = iteration.NotSettled
 pub type Overflow = failures.Overflow

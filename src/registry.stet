@@ -1,0 +1,104 @@
+// The shifts that a user has registered, and the chains that they form.
+
+import ./failures { Invalid }
+import ./routes { Links }
+import ./shifts { Shift, Transform }
+import ./systems { Ellipsoid, System }
+
+pub type Registry { ellipsoids: Map<Text, Ellipsoid>, links: Links }
+  claim routes.is_two_way(@links)
+  claim every name, _ in @links { @ellipsoids.has(name) }
+
+// Why a shift doesn't fit in a registry.
+pub type Conflict = same_system(Text) | name_taken(Text) | already_registered(Text, Text)
+
+pub Conflict is Shown {
+  fn text(self) -> Text {
+    match self {
+      :same_system(name) => "a shift can't have {name} at both ends"
+      :name_taken(name) => "{name} already names a system with another ellipsoid"
+      :already_registered(from, to) => "there's already a shift between {from} and {to}"
+    }
+  }
+}
+
+pub data NotConnected { from: System, to: System }
+
+pub NotConnected is Shown {
+  fn text(self) -> Text {
+    if @from.name == @to.name {
+      return "two systems named {@from.name} have different ellipsoids"
+    }
+
+    "no chain of registered shifts connects {@from.name} to {@to.name}"
+  }
+}
+
+pub fn Registry.new() -> Registry {
+  claim every a: System, b: System { not result.has_shift(a, b) }
+
+  Registry { ellipsoids: Map(), links: Map() }
+}
+
+// Whether a shift was registered between these two systems, in either direction.
+pub fn Registry.has_shift(self, a: System, b: System) -> Bool {
+  @knows(a) and @knows(b) and @links.get(a.name) is some(neighbors) and neighbors.has(b.name)
+}
+
+fn Registry.knows(self, system: System) -> Bool { @ellipsoids.get(system.name) == system.ellipsoid }
+
+fn Registry.is_name_taken(self, system: System) -> Bool {
+  @ellipsoids.has(system.name) and not @knows(system)
+}
+
+// Adds a shift that takes coordinates in `from` to `to`. Its inverse takes them back.
+pub fn Registry.register(edit self, from: System, to: System, shift: Shift)
+    fails Conflict | Invalid {
+  claim succeeds
+    == (shift.is_valid()
+      and from.name != to.name
+      and not (old self).is_name_taken(from)
+      and not (old self).is_name_taken(to)
+      and not (old self).has_shift(from, to))
+
+  claim if fails { identical(self, old self) }
+  claim if succeeds {
+    every a: System, b: System {
+      @has_shift(a, b)
+        == ((old self).has_shift(a, b) or (a == from and b == to) or (a == to and b == from))
+    }
+  }
+
+  if from == to { fail Conflict.same_system(from.name) }
+  if @is_name_taken(from) { fail Conflict.name_taken(from.name) }
+  if @is_name_taken(to) or from.name == to.name { fail Conflict.name_taken(to.name) }
+  if @has_shift(from, to) { fail Conflict.already_registered(from.name, to.name) }
+  transform = Transform(shift)
+
+  @ellipsoids[from.name] = from.ellipsoid
+  @ellipsoids[to.name] = to.ellipsoid
+  @links.get_or_insert(from.name, Map())[to.name] = transform
+  @links.get_or_insert(to.name, Map())[from.name] = transform.inverse()
+}
+
+// Whether `chain` leads from one system to the other, with a registered shift at every step.
+pub spec fn Registry.is_chain(self, chain: [System], from: System, to: System) -> Bool {
+  chain.size > 0
+    and chain[0] == from
+    and chain[chain.size - 1] == to
+    and every i in 1..chain.size { @has_shift(chain[i - 1], chain[i]) }
+}
+
+// Returns the systems along the chain with the fewest shifts, including both ends. The chain for
+// the other direction is its reverse, even if several are as short.
+pub fn Registry.chain(self, from: System, to: System) -> List<System> fails NotConnected {
+  claim if succeeds { @is_chain(result, from, to) }
+  claim every other: List<System> {
+    if @is_chain(other, from, to) { succeeds and result.size <= other.size }
+  }
+
+  if from == to { return [from] }
+  if not (@knows(from) and @knows(to)) { fail NotConnected { from, to } }
+  names = routes.shortest(@links, from.name, to.name) else fail NotConnected { from, to }
+  names.map(name => System { name, ellipsoid: @ellipsoids[name] })
+}

@@ -1,0 +1,93 @@
+import ellipsoid { Conflict, Ellipsoid, Invalid, NotConnected, Registry, Shift, System }
+
+fn system(name: Str, radius: F64 = 1.0) -> System { System(name, Ellipsoid(radius, 0.0)) }
+
+// Each pair is two letters, which name two systems.
+fn registry_of(pairs: [Str]) -> Registry {
+  var registry = Registry()
+  for pair in pairs {
+    registry.register(system(pair[..1]), system(pair[1..]), Shift {})
+  }
+
+  registry
+}
+
+fn letters(registry: Registry, from: Str, to: Str) -> Text {
+  registry.chain(system(from), system(to)).map(step => step.name).join("")
+}
+
+test "the chain with the fewest shifts wins, whenever it was registered" {
+  expect letters(registry_of(["ab", "bc", "cd"]), "a", "d") == "abcd"
+  expect letters(registry_of(["ab", "bc", "cd", "ea", "de"]), "a", "d") == "aed"
+  expect letters(registry_of(["ab", "bc", "cd", "da"]), "a", "d") == "ad"
+}
+
+test "a tie is broken the same way in both directions" {
+  registry = registry_of(["ab", "ac", "cd", "bd"])
+  expect letters(registry, "a", "d") == "abd"
+  expect letters(registry, "d", "a") == "dba"
+}
+
+test "a system is connected to itself without being registered" {
+  expect letters(Registry(), "a", "a") == "a"
+}
+
+test "systems with no chain between them are refused" {
+  to = each("c", "z")
+  expect letters(registry_of(["ab", "cd"]), "a", to) fails NotConnected { .. }
+  refusal = NotConnected { from: system("a"), to: system("c") }
+  expect "{refusal}" == "no chain of registered shifts connects a to c"
+}
+
+test "sharing a name with a registered system doesn't connect another" {
+  registry = registry_of(["ab"])
+  expect registry.chain(system("a", 2.0), system(each("a", "b"))) fails NotConnected { .. }
+  expect registry.chain(system("b"), system("a", 2.0)) fails NotConnected { .. }
+  refusal = NotConnected { from: system("a"), to: system("a", 2.0) }
+  expect "{refusal}" == "two systems named a have different ellipsoids"
+}
+
+test "a shift that conflicts or is invalid is refused, and leaves nothing behind" {
+  var registry = registry_of(["ab"])
+  (a, b, c) = (system("a"), system("b"), system("c"))
+  expect registry.register(c, c, Shift {}) fails Conflict.same_system("c")
+  expect registry.register(a, b, Shift {}) fails Conflict.already_registered("a", "b")
+  expect registry.register(b, a, Shift {}) fails Conflict.already_registered("b", "a")
+  expect registry.register(system("a", 2.0), c, Shift {}) fails Conflict.name_taken("a")
+  expect registry.register(c, system("a", 2.0), Shift {}) fails Conflict.name_taken("a")
+  expect registry.register(c, system("c", 2.0), Shift {}) fails Conflict.name_taken("c")
+  expect registry.register(a, c, Shift { scale_ppm: F64.nan() }) fails Invalid.shift
+  expect registry.register(a, system("c", 2.0), Shift {}) succeeds
+}
+
+type Node = Int where 0 <= it < 7
+
+test "chains are as short as Floyd and Warshall say" (pairs: List<(Node, Node)>) {
+  far = 99
+  systems = List.filled_by(7, node => system("{node}"))
+  var registry = Registry()
+  var hops = List.filled_by(7, a => List.filled_by(7, b => if a == b { 0 } else { far }))
+  for (a, b) in pairs {
+    if hops[a][b] != far { continue }
+    registry.register(systems[a], systems[b], Shift {})
+    hops[a][b] = 1
+    hops[b][a] = 1
+  }
+
+  for via in 0..7 {
+    for a in 0..7 {
+      for b in 0..7 { hops[a][b] = min(hops[a][b], hops[a][via] + hops[via][b]) }
+    }
+  }
+
+  for a, from in systems {
+    for b, to in systems {
+      if hops[a][b] == far {
+        expect registry.chain(from, to) fails NotConnected { .. }
+      } else {
+        expect registry.chain(from, to).size == hops[a][b] + 1
+        expect registry.chain(to, from) == registry.chain(from, to).reversed()
+      }
+    }
+  }
+}
