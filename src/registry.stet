@@ -98,7 +98,19 @@ pub fn Registry.chain(self, from: System, to: System) -> List<System> fails NotC
   }
 
   if from == to { return [from] }
+  prove every other: List<System> {
+    if @is_chain(other, from, to) {
+      @knows(from)
+        and @knows(to)
+        and routes.is_route(@links, other.map(system => system.name), from.name, to.name)
+    }
+  }
+
   if not (@knows(from) and @knows(to)) { fail NotConnected { from, to } }
   names = routes.shortest(@links, from.name, to.name) else fail NotConnected { from, to }
-  names.map(name => System { name, ellipsoid: @ellipsoids[name] })
+  chain = names.map(name => System { name, ellipsoid: @ellipsoids[name] })
+  prove every i in 0..chain.size { chain[i].name == names[i] and @knows(chain[i]) }
+  prove every i in 1..chain.size { routes.is_linked(@links, names[i - 1], names[i]) }
+  prove every i in 1..chain.size { @has_shift(chain[i - 1], chain[i]) }
+  chain
 }

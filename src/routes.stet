@@ -1,5 +1,7 @@
 // The search for a route with the fewest links, among names that are linked in pairs.
 
+part routes_proof
+
 import ./shifts { Transform }
 
 // For each name, the names that it's linked to, with the transform that leads to each.
@@ -31,8 +33,12 @@ pub fn shortest(links: Links, from: Text, to: Text) -> List<Text>? {
 
   // Both directions run the same search, so that they break a tie in the same way. Otherwise a
   // position could go out by one route, return by another, and end up somewhere else.
-  if from <= to { return (try route_back(links, from, to)).reversed() }
-  route_back(links, to, from)
+  if to < from { return route_back(links, to, from) }
+  prove every other: List<Text> {
+    if is_route(links, other, from, to) { is_route(links, other.reversed(), to, from) }
+  }
+
+  (try route_back(links, from, to)).reversed()
 }
 
 // How the search got to a name: `depth` links from the start, the last of them from `previous`.
@@ -41,11 +47,28 @@ type Visits = Map<Text, Visit>
 
 // Searches outward from `start`, and returns the route from `goal` back to it.
 fn route_back(links: Links, start: Text, goal: Text) -> List<Text>? {
+  proved require is_two_way(links)
+
+  claim if result is some(route) { is_route(links, route, goal, start) }
+  claim every other: List<Text> {
+    if is_route(links, other, goal, start) { result is some(route) and route.size <= other.size }
+  }
+
   visits = search(links, start, goal)
+  prove every other: List<Text> {
+    if is_route(links, other, goal, start) { is_within(visits, goal, other.size - 1) }
+  } by {
+    search_keeps_up(links, visits, other, goal, start, 0)
+  }
+
   if not visits.has(goal) { return none }
 
   var route: List<Text> = [goal], at = goal
   while visits[at].depth > 0 {
+    invariant visits.has(at) and route.size + visits[at].depth == visits[goal].depth + 1
+    invariant is_route(links, route, goal, at)
+    decreases visits[at].depth
+
     at = visits[at].previous
     route.push(at)
   }
@@ -55,22 +78,65 @@ fn route_back(links: Links, start: Text, goal: Text) -> List<Text>? {
 
 // Visits the names breadth first, a whole level at a time, until it has found `goal` or them all.
 fn search(links: Links, start: Text, goal: Text) -> Visits {
+  claim leads_back(links, result, start) and is_finished(links, result, goal)
+
   var visits = Visits(), level: List<Text> = [start], depth = 0
   visits[start] = Visit { depth, previous: start }
   while not level.is_empty() and not visits.has(goal) {
-    depth += 1
-    var next = List<Text>()
-    for name in level {
-      neighbors = links.get(name) else continue
-      for neighbor, _ in neighbors {
-        if visits.has(neighbor) { continue }
-        visits[neighbor] = Visit { depth, previous: name }
-        next.push(neighbor)
-      }
+    invariant depth >= 0 and leads_back(links, visits, start)
+    invariant every name in level { visits.has(name) and visits[name].depth == depth }
+    invariant every _, visit in visits { visit.depth <= depth }
+    invariant every name, visit in visits {
+      if visit.depth == depth { level.has(name) }
     }
 
-    level = next
+    invariant every name, visit in visits {
+      if visit.depth < depth { is_explored(links, visits, name) }
+    }
+
+    invariant if visits.has(goal) { visits[goal].depth == depth }
+
+    level = visit_next_level(links, edit visits, level, depth)
+    depth += 1
   }
 
   visits
+}
+
+// Visits and returns the new names that are linked to those of `level`, which is at `depth`.
+fn visit_next_level(links: Links, edit visits: Visits, level: [Text], depth: Size) -> List<Text> {
+  claim adds_level(links, old visits, visits, level, result, depth)
+  claim every name in level {
+    every neighbor: Text {
+      if is_linked(links, name, neighbor) { visits.has(neighbor) }
+    }
+  }
+
+  var next = List<Text>()
+  for at, name in level {
+    invariant adds_level(links, old visits, visits, level, next, depth)
+    invariant every done in level[..at] {
+      every neighbor: Text {
+        if is_linked(links, done, neighbor) { visits.has(neighbor) }
+      }
+    }
+
+    neighbors = links.get(name) else continue
+    for neighbor, _ in neighbors {
+      invariant adds_level(links, old visits, visits, level, next, depth)
+      invariant every done in level[..at] {
+        every other: Text {
+          if is_linked(links, done, other) { visits.has(other) }
+        }
+      }
+
+      invariant every other, _ in neighbors { _rest.has(other) or visits.has(other) }
+
+      if visits.has(neighbor) { continue }
+      visits[neighbor] = Visit { depth: depth + 1, previous: name }
+      next.push(neighbor)
+    }
+  }
+
+  next
 }
