@@ -5,6 +5,7 @@ import ./angles
 import ./failures { Invalid, Overflow }
 import ./geocentric
 import ./iteration { Limit, NotSettled, default_limit }
+import ./registry { NotConnected, Registry, carry }
 import ./systems { System }
 
 // A latitude north and a longitude east, with a height above the ellipsoid along its normal.
@@ -61,6 +62,24 @@ pub fn Geographic.to_centered(self) -> Centered fails Overflow {
   centered(@system, geocentric.to_point(@system.ellipsoid, @latitude, @longitude, @height))
 }
 
+// Returns the same place in another system. In its own system, it's returned as it is.
+pub fn Geographic.in_system(
+  self,
+  system: System,
+  shifts: Registry,
+  limit: Limit = default_limit,
+) -> Geographic fails NotConnected | NotSettled | Overflow {
+  claim if succeeds { result.system == system and shifts.connects(@system, system) }
+  claim if fails NotConnected(_) { not shifts.connects(@system, system) }
+
+  if @system == system {
+    prove shifts.is_chain([system], @system, system)
+    return self
+  }
+
+  @to_centered().in_system(system, shifts).to_geographic(limit)
+}
+
 pub fn Centered.new(take system: System, x: F64, y: F64, z: F64) -> Centered fails Invalid {
   claim succeeds == (x.is_finite() and y.is_finite() and z.is_finite())
   claim if succeeds { identical(result.system, old system) }
@@ -91,3 +110,14 @@ pub fn Centered.to_geographic(self, limit: Limit = default_limit) -> Geographic
   longitude = if @x == 0.0 and @y == 0.0 { 0.0 } else { @y.atan2(@x).to_degrees() }
   geographic(@system, latitude, longitude, height)
 }
+
+// Returns the same point in another system, by the chain with the fewest shifts.
+pub fn Centered.in_system(self, system: System, shifts: Registry) -> Centered
+    fails NotConnected | Overflow {
+  claim if succeeds { identical(result.system, system) }
+  claim (fails NotConnected) == not shifts.connects(@system, system)
+
+  centered(system, carry(shifts, @point(), @system, system))
+}
+
+fn Centered.point(self) -> Vec3<F64> { vec3(@x, @y, @z) }

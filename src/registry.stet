@@ -1,5 +1,6 @@
 // The shifts that a user has registered, and the chains that they form.
 
+import vectors { Vec3 }
 import ./failures { Invalid }
 import ./routes { Links }
 import ./shifts { Shift, Transform }
@@ -89,6 +90,10 @@ pub spec fn Registry.is_chain(self, chain: [System], from: System, to: System) -
     and every i in 1..chain.size { @has_shift(chain[i - 1], chain[i]) }
 }
 
+pub spec fn Registry.connects(self, from: System, to: System) -> Bool {
+  any chain: List<System> { @is_chain(chain, from, to) }
+}
+
 // Returns the systems along the chain with the fewest shifts, including both ends. The chain for
 // the other direction is its reverse, even if several are as short.
 pub fn Registry.chain(self, from: System, to: System) -> List<System> fails NotConnected {
@@ -113,4 +118,18 @@ pub fn Registry.chain(self, from: System, to: System) -> List<System> fails NotC
   prove every i in 1..chain.size { routes.is_linked(@links, names[i - 1], names[i]) }
   prove every i in 1..chain.size { @has_shift(chain[i - 1], chain[i]) }
   chain
+}
+
+// Takes centered coordinates along the chain from one system to the other. It's a function and not
+// a method so that the package's users, whose positions carry their systems, don't see it.
+pub fn carry(registry: Registry, point: Vec3<F64>, from: System, to: System) -> Vec3<F64> {
+  claim succeeds == registry.connects(from, to)
+
+  chain = registry.chain(from, to)
+  var moved = point
+  for i in 1..chain.size {
+    moved = registry.links[chain[i - 1].name][chain[i].name].apply(moved)
+  }
+
+  moved
 }

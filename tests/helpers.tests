@@ -1,8 +1,20 @@
-import ellipsoid { Centered, Ellipsoid, Geographic, System }
+import ellipsoid { Centered, Ellipsoid, Geographic, Registry, Shift, System }
 
 pub fn wgs84() -> System { System("WGS 84", Ellipsoid(6378137.0, 1.0 / 298.257223563)) }
 
 pub fn osgb36() -> System { System("OSGB36", Ellipsoid(6377563.396, 1.0 / 299.3249646)) }
+
+// Holds the Ordnance Survey's published shift.
+pub fn british_shifts() -> Registry {
+  var registry = Registry()
+  registry.register(wgs84(), osgb36(), Shift {
+    translation: [-446.448, 125.157, -542.060],
+    rotation_arcseconds: [-0.1502, -0.2470, -0.8421],
+    scale_ppm: 20.4894,
+  })
+
+  registry
+}
 
 // A globe of radius 1.
 pub fn globe(flattening: F64) -> System { System("globe", Ellipsoid(1.0, flattening)) }

@@ -1,0 +1,67 @@
+import ellipsoid {
+  Centered, Ellipsoid, Geographic, NotConnected, Overflow, Registry, Shift, System,
+}
+import ./helpers { Place, british_shifts, degrees, gap, osgb36, wgs84 }
+
+test "the Ordnance Survey's worked example goes from WGS 84 to OSGB36" {
+  fix = Geographic(wgs84(), degrees(53.0, 36.0, 43.1653), -degrees(1.0, 39.0, 51.9920), 299.8)
+  shifted = fix.to_centered().in_system(osgb36(), british_shifts())
+  expect gap(shifted, Centered(osgb36(), 3790269.549, -110038.064, 5111050.261)) < 2e-3
+
+  mapped = fix.in_system(osgb36(), british_shifts())
+  expect mapped.system == osgb36()
+  expect mapped.latitude.is_near(degrees(53.0, 36.0, 42.2972), 2e-8)
+  expect mapped.longitude.is_near(-degrees(1.0, 39.0, 46.5416), 2e-8)
+  expect mapped.height.is_near(249.950, 2e-3)
+}
+
+test "a position that goes to another system and back hasn't moved" (place: Place) {
+  start = place.on(wgs84(), 100.0)
+  back = start.in_system(osgb36(), british_shifts()).in_system(wgs84(), british_shifts())
+  expect gap(back.to_centered(), start.to_centered()) < 1e-8
+}
+
+test "a position is already in its own system" (place: Place) {
+  start = place.on(wgs84(), 100.0)
+  expect start.in_system(wgs84(), Registry()) == start
+  expect start.to_centered().in_system(wgs84(), Registry()) == start.to_centered()
+}
+
+fn system(name: Str) -> System { System(name, Ellipsoid(1.0, 0.0)) }
+
+test "a chain's shifts are applied in order, until a shorter chain is registered" {
+  (a, b, c) = (system("a"), system("b"), system("c"))
+  var registry = Registry()
+  registry.register(a, b, Shift { translation: [1.0, 0.0, 0.0] })
+  registry.register(c, b, Shift { rotation_arcseconds: [0.0, 0.0, 90.0 * 3600.0] })
+  start = Centered(a, 2.0, 0.0, 0.0)
+  expect start.in_system(c, registry) == Centered(c, 0.0, -3.0, 0.0)
+  expect start.in_system(c, registry).in_system(a, registry) == start
+
+  registry.register(a, c, Shift { translation: [0.0, 0.0, 5.0] })
+  expect start.in_system(c, registry) == Centered(c, 2.0, 0.0, 5.0)
+}
+
+test "a round trip holds when two chains tie and disagree" {
+  (a, b, c, d) = (system("a"), system("b"), system("c"), system("d"))
+  var registry = Registry()
+  registry.register(a, b, Shift { translation: [1.0, 0.0, 0.0] })
+  registry.register(a, c, Shift { translation: [0.0, 1.0, 0.0] })
+  registry.register(c, d, Shift {})
+  registry.register(b, d, Shift {})
+  start = Centered(a, 0.0, 0.0, 0.0)
+  expect start.in_system(d, registry).in_system(a, registry) == start
+}
+
+test "the same ellipsoid doesn't connect two systems" {
+  other = System("NAD83", wgs84().ellipsoid)
+  start = Geographic(wgs84(), 1.0, 2.0)
+  expect start.in_system(other, british_shifts()) fails NotConnected { .. }
+  expect start.to_centered().in_system(other, british_shifts()) fails NotConnected { .. }
+}
+
+test "a shift that overflows is reported" {
+  var registry = Registry()
+  registry.register(system("a"), system("b"), Shift { scale_ppm: 1e6 })
+  expect Centered(system("a"), 1e308, 0.0, 0.0).in_system(system("b"), registry) fails Overflow {}
+}
