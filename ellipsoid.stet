@@ -17,6 +17,10 @@ pub type System = systems.System
 // The forms of a position. Each carries its system.
 pub type Geographic = positions.Geographic
 pub type Centered = positions.Centered
+pub type Local = positions.Local
+
+// What comparing two positions gives.
+pub type View = positions.View
 
 // The shifts that connect systems.
 pub type Shift = shifts.Shift

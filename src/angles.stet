@@ -19,3 +19,9 @@ pub fn wrap_longitude(degrees: F64) -> F64 {
   rest = degrees % 360.0
   if rest > 180.0 { rest - 360.0 } else if rest <= -180.0 { rest + 360.0 } else { rest }
 }
+
+// Returns a direction clockwise from north, from 0 up to 360. With no direction, it's 0.
+pub fn bearing(east: F64, north: F64) -> F64 {
+  if east == 0.0 and north == 0.0 { return 0.0 }
+  east.atan2(north).to_degrees().floor_mod(360.0)
+}

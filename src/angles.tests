@@ -24,3 +24,11 @@ test "a longitude wraps without rounding" {
   expect wrap_longitude(720.5) == 0.5
   expect wrap_longitude(1e22) == -80.0
 }
+
+test "a bearing runs clockwise from north, and never reaches 360" {
+  expect bearing(1.0, 0.0) == 90.0
+  expect bearing(each(0.0, -0.0), -1.0) == 180.0
+  expect bearing(-1.0, 1.0) == 315.0
+  expect bearing(-1e-30, 1.0) == 0.0
+  expect bearing(0.0, -0.0) == 0.0
+}

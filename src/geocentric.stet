@@ -79,3 +79,16 @@ fn newton_step(p: F64, q: F64, c: F64, k: F64) -> F64 {
   if excess <= F64.epsilon() { return k }
   k + excess * squared / (sin * sin / k + cos * cos / (k + c))
 }
+
+// The directions of a local frame, as unit vectors in centered coordinates.
+pub data Axes { east: Vec3<F64>, north: Vec3<F64>, up: Vec3<F64> }
+
+pub fn Axes.new(latitude: F64, longitude: F64) -> Axes {
+  (sin_latitude, cos_latitude) = sin_cos(latitude)
+  (sin_longitude, cos_longitude) = sin_cos(longitude)
+  Axes {
+    east: vec3(-sin_longitude, cos_longitude, 0.0),
+    north: vec3(-sin_latitude * cos_longitude, -sin_latitude * sin_longitude, cos_latitude),
+    up: vec3(cos_latitude * cos_longitude, cos_latitude * sin_longitude, sin_latitude),
+  }
+}

@@ -1,9 +1,11 @@
 // The forms of a position, and the conversions among them.
 
+part local
+
 import vectors { Vec3, vec3 }
 import ./angles
 import ./failures { Invalid, Overflow }
-import ./geocentric
+import ./geocentric { Axes }
 import ./iteration { Limit, NotSettled, default_limit }
 import ./registry { NotConnected, Registry, carry }
 import ./systems { System }
