@@ -21,6 +21,7 @@ pub type Local = positions.Local
 
 // What comparing two positions gives.
 pub type View = positions.View
+pub type Geodesic = positions.Geodesic
 
 // The shifts that connect systems.
 pub type Shift = shifts.Shift

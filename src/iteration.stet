@@ -12,7 +12,7 @@ pub const default_limit = 1000
 const tolerance = 1e-13
 
 // What an iteration is looking for.
-pub type Goal = latitude
+pub type Goal = latitude | geodesic
 
 pub data NotSettled { goal: Goal, limit: Limit }
 

@@ -1,6 +1,6 @@
 // The forms of a position, and the conversions among them.
 
-part local
+part geodesic, local
 
 import vectors { Vec3, vec3 }
 import ./angles
@@ -9,6 +9,7 @@ import ./geocentric { Axes }
 import ./iteration { Limit, NotSettled, default_limit }
 import ./registry { NotConnected, Registry, carry }
 import ./systems { System }
+import ./vincenty { Solution }
 
 // A latitude north and a longitude east, with a height above the ellipsoid along its normal.
 pub type Geographic {

@@ -16,7 +16,9 @@ pub fn Ellipsoid.new(radius: F64, flattening: F64) -> Ellipsoid fails Invalid {
 
   if not (radius.is_finite() and radius > 0.0) { fail Invalid.radius }
   if not (0.0 <= flattening < 1.0) { fail Invalid.flattening }
-  Ellipsoid { radius, flattening }
+
+  // A flattening of -0.0 would turn a division by the eccentricity negative.
+  Ellipsoid { radius, flattening: flattening.abs() }
 }
 
 pub fn Ellipsoid.polar_radius(self) -> F64 { @radius * @axis_ratio() }
