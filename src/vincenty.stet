@@ -92,13 +92,15 @@ fn Arc.longitude_gain(self, ellipsoid: Ellipsoid) -> F64 {
 
 // Integrates a function of w along the arc.
 fn Arc.integrate(self, ellipsoid: Ellipsoid, f: fn(F64) -> F64) -> F64 {
-  // The singularities are where w is 0. Over a complex distance d, a sine changes by less than
-  // exp(d) - 1, and it would have to change by w / eccentricity.
-  eccentricity = ellipsoid.eccentricity_squared().sqrt()
+  // The singularities are where w is 0. The latitude's sine is a wave, which changes by less than
+  // amplitude * (exp(d) - 1) over a complex distance d, and would have to by w / eccentricity.
+  (sin_start, cos_start) = @start
+  amplitude = sin_start.hypot(cos_start * @north)
+  swing = ellipsoid.eccentricity_squared().sqrt() * amplitude
   quadrature.integrate(
     @angle,
     along => f(@w(ellipsoid, along)),
-    along => (@w(ellipsoid, along) / eccentricity).log1p(),
+    along => (@w(ellipsoid, along) / swing).log1p(),
   )
 }
 

@@ -72,6 +72,11 @@ test "a quarter meridian is right on any globe, down to a flat disk" {
   }
 }
 
+test "an arc along the rim of a flat disk doesn't take a billion panels" {
+  disk = globe(1.0 - F64.epsilon())
+  expect way(disk, (0.0, 0.0), (0.0, 1.0)) fails NotSettled { .. }
+}
+
 test "a target in another system is shifted to the start's, or refused" {
   (start, target) = (Geographic(osgb36(), 51.0, 0.0), Geographic(osgb36(), 52.0, -1.0))
   elsewhere = target.in_system(wgs84(), british_shifts())
