@@ -1,0 +1,54 @@
+// Gives every call numbers of any size. It may report a failure, but mustn't panic or hang.
+
+import ellipsoid { Centered, Ellipsoid, Geographic, NotSettled, Overflow, Registry, Shift, System }
+
+const radii = [5e-324, 1e-300, 1.0, 6378137.0, 1e300, F64.max_value()]
+const flattenings = [0.0, 5e-324, 1e-17, 0.003, 0.9, 1.0 - F64.epsilon() / 2.0]
+const lengths = [0.0, -5e-324, 1e-300, -1.0, 6378137.0, 1e300, F64.min_value()]
+
+test "centered coordinates of any size settle, or overflow" {
+  system = System("odd", Ellipsoid(each(radii), each(flattenings)))
+  for x in lengths {
+    for y in lengths {
+      for z in lengths {
+        found = Centered(system, x, y, z).to_geographic() catch Overflow(_) {
+          expect max(max(x.abs(), y.abs()), max(z.abs(), system.ellipsoid.radius)) > 1e308
+          continue
+        }
+
+        expect found.system == system
+      }
+    }
+  }
+}
+
+test "comparisons give angles in range, for any floats" (numbers: [F64; 8]) {
+  shift = Shift {
+    translation: [numbers[0], 0.0, 0.0],
+    rotation_arcseconds: [numbers[1], 1.0, 0.0],
+    scale_ppm: numbers[2].abs(),
+  }
+
+  for radius in radii {
+    for flattening in flattenings {
+      (a, b) = (System("a", Ellipsoid(radius, flattening)), System("b", Ellipsoid(1.0, flattening)))
+      var registry = Registry()
+
+      // Numbers that aren't finite are refused here.
+      registry.register(a, b, shift) catch _ { return }
+      from = Geographic(a, numbers[3] % 90.0, numbers[4], numbers[5]) catch _ { return }
+      for system in [a, b] {
+        to = Geographic(system, numbers[6] % 90.0, numbers[7]) catch _ { return }
+        view = from.look_at(to, registry) catch Overflow(_) { continue }
+        expect view.range >= 0.0 and -90.0 <= view.elevation <= 90.0 and 0.0 <= view.azimuth < 360.0
+
+        way = from.geodesic_to(to, registry, limit: 20) catch Overflow(_) | NotSettled(_) {
+          continue
+        }
+
+        expect way.distance >= 0.0
+        expect 0.0 <= way.initial_bearing < 360.0 and 0.0 <= way.final_bearing < 360.0
+      }
+    }
+  }
+}

@@ -1,0 +1,137 @@
+// Checks geodesics against models that share no arithmetic with the package.
+
+import ellipsoid { Geodesic, Geographic, Local, NotSettled }
+import vectors { Vec3, vec3 }
+import ./helpers { Percent, Place, globe, wgs84 }
+
+fn settled(from: Geographic, to: Geographic) -> Geodesic? {
+  from.geodesic_to(to) catch NotSettled(_) { return none }
+}
+
+// The distance by the series in Vincenty's paper of 1975, with his symbols.
+fn textbook_distance(from: Geographic, to: Geographic) -> F64 {
+  (a, f) = (from.system.ellipsoid.radius, from.system.ellipsoid.flattening)
+  b = a * (1.0 - f)
+  u_1 = ((1.0 - f) * from.latitude.to_radians().tan()).atan()
+  u_2 = ((1.0 - f) * to.latitude.to_radians().tan()).atan()
+  l = (to.longitude - from.longitude).to_radians()
+  var lambda = l, distance = 0.0
+  for _ in 0..1000 {
+    sin_sigma =
+      (u_2.cos() * lambda.sin()).hypot(u_1.cos() * u_2.sin() - u_1.sin() * u_2.cos() * lambda.cos())
+    if sin_sigma == 0.0 { return 0.0 }
+    cos_sigma = u_1.sin() * u_2.sin() + u_1.cos() * u_2.cos() * lambda.cos()
+    sigma = sin_sigma.atan2(cos_sigma)
+    sin_alpha = u_1.cos() * u_2.cos() * lambda.sin() / sin_sigma
+    cos2_alpha = 1.0 - sin_alpha * sin_alpha
+    m = if cos2_alpha == 0.0 { 0.0 } else { cos_sigma - 2.0 * u_1.sin() * u_2.sin() / cos2_alpha }
+
+    u2 = cos2_alpha * (a * a - b * b) / (b * b)
+    big_a = 1.0 + u2 / 16384.0 * (4096.0 + u2 * (-768.0 + u2 * (320.0 - 175.0 * u2)))
+    big_b = u2 / 1024.0 * (256.0 + u2 * (-128.0 + u2 * (74.0 - 47.0 * u2)))
+    last_term = big_b / 6.0 * m * (4.0 * sin_sigma * sin_sigma - 3.0) * (4.0 * m * m - 3.0)
+    delta = big_b * sin_sigma * (m + big_b / 4.0 * (cos_sigma * (2.0 * m * m - 1.0) - last_term))
+    distance = b * big_a * (sigma - delta)
+
+    c = f / 16.0 * cos2_alpha * (4.0 + f * (4.0 - 3.0 * cos2_alpha))
+    series = sigma + c * sin_sigma * (m + c * cos_sigma * (2.0 * m * m - 1.0))
+    next = l + (1.0 - c) * f * sin_alpha * series
+    if (next - lambda).abs() < 1e-14 { break }
+    lambda = next
+  }
+
+  distance
+}
+
+test "on the Earth, it agrees with Vincenty's series unless the points are nearly opposite" (
+  a: Place,
+  b: Place,
+) {
+  (from, to) = (a.on(wgs84()), b.on(wgs84()))
+  is_nearly_opposite =
+    (a.latitude + b.latitude).abs() <= 10 and ((a.longitude - b.longitude).abs() - 1800).abs() <= 10
+  if is_nearly_opposite { return }
+  expect from.geodesic_to(to).distance.is_near(textbook_distance(from, to), 1e-4)
+}
+
+fn point(position: Geographic) -> Vec3<F64> {
+  centered = position.to_centered()
+  vec3(centered.x, centered.y, centered.z)
+}
+
+fn heading(at: Geographic, bearing: F64) -> Vec3<F64> {
+  ahead = Local(at, bearing.to_radians().sin(), bearing.to_radians().cos(), 0.0).to_centered()
+  vec3(ahead.x, ahead.y, ahead.z) - point(at)
+}
+
+// The acceleration of a bead that slides freely on x^2 + y^2 + (z / b)^2 = 1.
+fn pull(b: F64, at: Vec3<F64>, velocity: Vec3<F64>) -> Vec3<F64> {
+  weights = vec3(1.0, 1.0, 1.0 / (b * b))
+  normal = at.times(weights)
+  normal * (-velocity.dot(velocity.times(weights)) / normal.dot(normal))
+}
+
+// Returns the bead's place and velocity after a distance, by the Runge-Kutta method.
+fn slide(from: Geographic, bearing: F64, distance: F64) -> (Vec3<F64>, Vec3<F64>) {
+  b = 1.0 - from.system.ellipsoid.flattening
+  var at = point(from), velocity = heading(from, bearing), left = distance
+  while left > 0.0 {
+    // The steps are short near the rim, where the surface bends sharply.
+    h = min(left, 0.002 * (at.z / b).hypot(b).powi(2))
+    a1 = pull(b, at, velocity)
+    v2 = velocity + a1 * (h / 2.0)
+    a2 = pull(b, at + velocity * (h / 2.0), v2)
+    v3 = velocity + a2 * (h / 2.0)
+    a3 = pull(b, at + v2 * (h / 2.0), v3)
+    v4 = velocity + a3 * h
+    a4 = pull(b, at + v3 * h, v4)
+    at += (velocity + v2 * 2.0 + v3 * 2.0 + v4) * (h / 6.0)
+    velocity += (a1 + a2 * 2.0 + a3 * 2.0 + a4) * (h / 6.0)
+    left -= h
+  }
+
+  (at, velocity)
+}
+
+test "a bead that leaves on the initial bearing arrives after the distance, on the final one" (
+  a: Place,
+  b: Place,
+) {
+  for flattening in [0.0, 0.003, 0.1, 0.5, 0.9] {
+    (from, to) = (a.on(globe(flattening)), b.on(globe(flattening)))
+    way = settled(from, to) else continue
+    (at, velocity) = slide(from, way.initial_bearing, way.distance)
+    expect (at - point(to)).length() < 1e-9
+    expect (velocity - heading(to, way.final_bearing)).length() < 1e-8
+  }
+}
+
+test "no detour is shorter, and the way back is as long" (
+  a: Place,
+  b: Place,
+  c: Place,
+  f: Percent,
+) {
+  system = globe(F64(f) / 100.0)
+  (from, to) = (a.on(system), b.on(system))
+  way = settled(from, to) else return
+  expect to.geodesic_to(from).distance.is_near(way.distance, 1e-12)
+
+  // A wrong answer would most likely run along the equator where a pole is the better way.
+  for via in [c.on(system), Geographic(system, 90.0, 0.0), Geographic(system, -90.0, 0.0)] {
+    if settled(from, via) is some(first) and settled(via, to) is some(second) {
+      expect way.distance <= first.distance + second.distance + 1e-12
+    }
+  }
+}
+
+// The tests above pass over what doesn't settle, so this one says how much has to.
+test "up to a flattening of 0.5, points within 60 degrees of longitude always settle" (
+  a: Place,
+  b: Place,
+  f: Percent,
+) {
+  system = globe(F64(f + 1) / 200.0)
+  to = Geographic(system, F64(b.latitude) / 10.0, F64(a.longitude) / 10.0 + F64(b.longitude) / 30.0)
+  expect a.on(system).geodesic_to(to) succeeds
+}
