@@ -1,0 +1,15 @@
+import system { FakeLog, FakeStdout }
+
+test "the demo prints its sightings and its two refusals" {
+  var stdout = FakeStdout.new()
+  code = with Console = edit stdout, Log = FakeLog.new() { main() }
+  expect code == 0
+  expect stdout.out.utf8_lossy().lines() == [
+    "Without a shift: no chain of registered shifts connects WGS 84 to OSGB36",
+    "Aircraft: range 7401.4 m, elevation 10.93, azimuth 289.90",
+    "Its offset: east -6833.3 m, north 2473.6 m, up 1402.8 m",
+    "To Sydney: 16981.293 km on bearing 60.57, in OSGB36",
+    "To the far side: the geodesic didn't settle within 1,000 steps",
+    "Equator to pole: 90091.590 km on bearing 0.00, in Saturn",
+  ]
+}
