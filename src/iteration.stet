@@ -27,6 +27,7 @@ pub NotSettled is Shown {
 pub fn settle(goal: Goal, limit: Limit, start: F64, step: pure fn(F64) -> F64) -> F64
     fails NotSettled {
   claim if succeeds { (step(result) - result).abs() <= 1e-13 * result.abs() }
+  claim if fails NotSettled(report) { report.goal == goal and report.limit == limit }
 
   var value = start
   for _ in 0..limit {

@@ -26,6 +26,8 @@ pub fn solve(
   eastward: F64,
   limit: Limit,
 ) -> Solution fails NotSettled {
+  claim succeeds == (iteration.settle(limit: limit) returned _)
+
   from = reduced_latitude(ellipsoid, from_latitude)
   to = reduced_latitude(ellipsoid, to_latitude)
   on_sphere = iteration.settle(:geodesic, limit, eastward, guess => {
