@@ -91,3 +91,9 @@ test "chains are as short as Floyd and Warshall say" (pairs: List<(Node, Node)>)
     }
   }
 }
+
+test "each conflict names its systems" {
+  expect "{Conflict.same_system("a")}" == "a shift can't have a at both ends"
+  expect "{Conflict.name_taken("a")}" == "a already names a system with another ellipsoid"
+  expect "{Conflict.already_registered("a", "b")}" == "there's already a shift between a and b"
+}

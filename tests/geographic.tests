@@ -57,6 +57,14 @@ test "a point on the polar axis gets longitude 0, whatever the signs of its zero
   expect Centered(system, x, y, 0.0).to_geographic() == Geographic(system, 90.0, 0.0, -0.75)
 }
 
+test "beside the axis, rounding never takes a latitude past 90" {
+  for step in 1..2000 {
+    found = Centered(wgs84(), 0.0, F64(step) * 1e-11, 6.4e6).to_geographic()
+    expect 90.0 - 1e-12 < found.latitude <= 90.0
+    expect found.longitude == if found.latitude == 90.0 { 0.0 } else { 90.0 }
+  }
+}
+
 test "the far side is longitude 180, and not -180" {
   expect Centered(wgs84(), -7e6, each(0.0, -0.0), 0.0).to_geographic().longitude == 180.0
 }
@@ -76,4 +84,5 @@ test "the size of the globe doesn't matter" {
 test "a height that doesn't fit a float is reported" {
   expect Centered(wgs84(), 1.5e308, 1.5e308, 0.0).to_geographic() fails Overflow {}
   expect Centered(wgs84(), 1.5e308, 0.0, 1.5e308).to_geographic() fails Overflow {}
+  expect "{Overflow {}}" == "a length is too large for a 64-bit float"
 }
