@@ -32,7 +32,7 @@ That prints:
     69696 m away, 3.34 degrees up
     69527 m over the surface of WGS 84
 
-demo/main.stet is a longer example, which `stet run demo/main.stet` builds and runs.
+demo/main.stet is a longer example, with a rotation, a local frame and both kinds of refusal.
 
 ## The calls
 Angles are in degrees, and lengths are in the unit of the radius. Bearings and azimuths run clockwise from north, from 0 up to 360. Every position and result has a `system`.
