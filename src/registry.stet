@@ -46,6 +46,11 @@ pub fn Registry.has_shift(self, a: System, b: System) -> Bool {
   @knows(a) and @knows(b) and @links.get(a.name) is some(neighbors) and neighbors.has(b.name)
 }
 
+// What takes coordinates in one system to another by a single shift, if there is one.
+spec fn Registry.transform(self, from: System, to: System) -> Transform? {
+  if @has_shift(from, to) { @links[from.name][to.name] } else { none }
+}
+
 fn Registry.knows(self, system: System) -> Bool { @ellipsoids.get(system.name) == system.ellipsoid }
 
 fn Registry.is_name_taken(self, system: System) -> Bool {
@@ -68,6 +73,17 @@ pub fn Registry.register(edit self, from: System, to: System, shift: Shift)
       @has_shift(a, b)
         == ((old self).has_shift(a, b) or (a == from and b == to) or (a == to and b == from))
     }
+  }
+
+  // The shift leads the way that it was given, and its inverse leads back.
+  claim if succeeds {
+    identical(@transform(from, to), some(Transform(shift)))
+      and identical(@transform(to, from), some(Transform(shift).inverse()))
+  }
+
+  // No earlier shift is changed.
+  claim every a: System, b: System {
+    if (old self).has_shift(a, b) { identical(@transform(a, b), (old self).transform(a, b)) }
   }
 
   if from == to { fail Conflict.same_system(from.name) }

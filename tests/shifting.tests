@@ -1,5 +1,5 @@
 import ellipsoid {
-  Centered, Ellipsoid, Geographic, NotConnected, Overflow, Registry, Shift, System,
+  Centered, Conflict, Ellipsoid, Geographic, NotConnected, Overflow, Registry, Shift, System,
 }
 import ./helpers { Place, british_shifts, degrees, gap, osgb36, wgs84 }
 
@@ -40,6 +40,20 @@ test "a chain's shifts are applied in order, until a shorter chain is registered
 
   registry.register(a, c, Shift { translation: [0.0, 0.0, 5.0] })
   expect start.in_system(c, registry) == Centered(c, 2.0, 0.0, 5.0)
+}
+
+test "a shift keeps its numbers and its direction, whatever is registered after it" {
+  (from, to) = each((system("a"), system("b")), (system("b"), system("a")))
+  var registry = Registry()
+  registry.register(from, to, Shift { translation: [1.0, 2.0, 3.0], scale_ppm: 1e6 })
+
+  other = Shift { translation: [7.0, 7.0, 7.0] }
+  registry.register(from, system("c"), other)
+  registry.register(system("c"), to, other)
+  expect registry.register(from, to, other) fails Conflict.already_registered(from.name, to.name)
+
+  expect Centered(from, 1.0, 1.0, 1.0).in_system(to, registry) == Centered(to, 3.0, 4.0, 5.0)
+  expect Centered(to, 3.0, 4.0, 5.0).in_system(from, registry) == Centered(from, 1.0, 1.0, 1.0)
 }
 
 test "a round trip holds when two chains tie and disagree" {
