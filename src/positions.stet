@@ -7,7 +7,7 @@ import ./angles
 import ./failures { Invalid, Overflow }
 import ./geocentric { Axes }
 import ./iteration { Limit, NotSettled, default_limit }
-import ./registry { NotConnected, Registry, carry }
+import ./registry { NotConnected, Registry, carry, moved_along }
 import ./systems { System }
 import ./vincenty { Solution }
 
@@ -119,6 +119,14 @@ pub fn Centered.in_system(self, system: System, shifts: Registry) -> Centered
     fails NotConnected | Overflow {
   claim if succeeds { identical(result.system, system) }
   claim (fails NotConnected) == not shifts.connects(@system, system)
+
+  // Every shift of that chain is applied, once and in order.
+  claim if succeeds {
+    identical(
+      some(vec3(result.x, result.y, result.z)),
+      moved_along(shifts, shifts.chain(@system, system), vec3(@x, @y, @z)),
+    )
+  }
 
   centered(system, carry(shifts, @point(), @system, system))
 }

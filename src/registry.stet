@@ -136,14 +136,28 @@ pub fn Registry.chain(self, from: System, to: System) -> List<System> fails NotC
   chain
 }
 
+// Where a point ends up once each shift of `chain` has been applied to it, in order. It's none if a
+// step has no shift.
+pub spec fn moved_along(registry: Registry, chain: [System], point: Vec3<F64>) -> Vec3<F64>? {
+  if chain.size <= 1 { return point }
+  last = chain.size - 1
+  before = try moved_along(registry, chain[..last], point)
+  (try registry.transform(chain[last - 1], chain[last])).apply(before)
+}
+
 // Takes centered coordinates along the chain from one system to the other. It's a function and not
 // a method so that the package's users, whose positions carry their systems, don't see it.
 pub fn carry(registry: Registry, point: Vec3<F64>, from: System, to: System) -> Vec3<F64> {
   claim succeeds == registry.connects(from, to)
+  claim if succeeds {
+    identical(some(result), moved_along(registry, registry.chain(from, to), point))
+  }
 
   chain = registry.chain(from, to)
   var moved = point
   for i in 1..chain.size {
+    invariant identical(some(moved), moved_along(registry, chain[..i], point))
+
     moved = registry.links[chain[i - 1].name][chain[i].name].apply(moved)
   }
 

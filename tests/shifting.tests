@@ -56,6 +56,69 @@ test "a shift keeps its numbers and its direction, whatever is registered after 
   expect Centered(to, 3.0, 4.0, 5.0).in_system(from, registry) == Centered(from, 1.0, 1.0, 1.0)
 }
 
+test "every shift of a long chain is applied, in both directions" {
+  count = each(3, 4, 1500)
+  systems = List.filled_by(count + 1, index => system("{index}"))
+  var registry = Registry()
+  for i in 0..count {
+    registry.register(systems[i], systems[i + 1], Shift { translation: [1.0, F64(i), 0.0] })
+  }
+
+  start = Centered(systems[0], 0.0, 0.0, 0.0)
+  end = Centered(systems[count], F64(count), F64(count * (count - 1) / 2), 0.0)
+  expect start.in_system(end.system, registry) == end
+  expect end.in_system(start.system, registry) == start
+}
+
+type Node = Int where 0 <= it < 7
+
+// A quarter turn about z, a doubling, and then a step along x and z. Their order matters, and
+// floats hold the results exactly.
+data Link { from: Node, to: Node, step: i8 }
+
+fn Link.shift(self) -> Shift {
+  Shift {
+    translation: [F64(@step), 0.0, F64(@step)],
+    rotation_arcseconds: [0.0, 0.0, 90.0 * 3600.0],
+    scale_ppm: 1e6,
+  }
+}
+
+// Takes a point one step by a plain list of links, with none of the package's arithmetic.
+fn hop(links: [Link], point: Centered, to: System) -> Centered {
+  (x, y, z) = (point.x, point.y, point.z)
+  for link in links {
+    ends = (system("{link.from}"), system("{link.to}"))
+    step = F64(link.step)
+    if ends == (point.system, to) { return Centered(to, step - 2.0 * y, 2.0 * x, step + 2.0 * z) }
+    if ends == (to, point.system) {
+      return Centered(to, y / 2.0, (step - x) / 2.0, (z - step) / 2.0)
+    }
+  }
+
+  panic("a chain only has registered steps")
+}
+
+test "a position ends up where hopping along its chain takes it" (links: List<Link>) {
+  systems = List.filled_by(7, node => system("{node}"))
+  var registry = Registry()
+  for link in links {
+    // Only a pair's first link counts, both here and in `hop`.
+    registry.register(systems[link.from], systems[link.to], link.shift()) catch Conflict(_) {}
+  }
+
+  for from in systems {
+    for to in systems {
+      chain = registry.chain(from, to) catch NotConnected(_) { continue }
+      start = Centered(from, 3.0, 5.0, 7.0)
+      var end = start
+      for next in chain[1..] { end = hop(links, end, next) }
+      expect start.in_system(to, registry) == end
+      expect end.in_system(from, registry) == start
+    }
+  }
+}
+
 test "a round trip holds when two chains tie and disagree" {
   (a, b, c, d) = (system("a"), system("b"), system("c"), system("d"))
   var registry = Registry()
