@@ -128,6 +128,10 @@ pub fn Centered.in_system(self, system: System, shifts: Registry) -> Centered
     )
   }
 
+  claim if @system == system {
+    succeeds and identical(vec3(result.x, result.y, result.z), vec3(@x, @y, @z))
+  }
+
   centered(system, carry(shifts, @point(), @system, system))
 }
 

@@ -1,6 +1,7 @@
 import ellipsoid {
   Centered, Conflict, Ellipsoid, Geographic, NotConnected, Overflow, Registry, Shift, System,
 }
+import math { pi }
 import ./helpers { Place, british_shifts, degrees, gap, osgb36, wgs84 }
 
 test "the Ordnance Survey's worked example goes from WGS 84 to OSGB36" {
@@ -68,6 +69,22 @@ test "every shift of a long chain is applied, in both directions" {
   end = Centered(systems[count], F64(count), F64(count * (count - 1) / 2), 0.0)
   expect start.in_system(end.system, registry) == end
   expect end.in_system(start.system, registry) == start
+}
+
+test "every comparison takes its target along the whole chain" {
+  (a, b, c, d) = (system("a"), system("b"), system("c"), system("d"))
+  var registry = Registry()
+  registry.register(a, b, Shift { rotation_arcseconds: [0.0, 0.0, 20.0 * 3600.0] })
+  registry.register(c, b, Shift { rotation_arcseconds: [0.0, 0.0, -30.0 * 3600.0] })
+  registry.register(c, d, Shift { rotation_arcseconds: [0.0, 0.0, 40.0 * 3600.0] })
+
+  // The three turns add up to a right angle.
+  (observer, target) = (Geographic(d, 0.0, 0.0), Geographic(a, 0.0, 0.0))
+  expect target.in_system(observer.system, registry).longitude.is_near(90.0, 1e-13)
+  expect target.to_local(observer, registry).east.is_near(1.0, 1e-15)
+  expect target.to_centered().to_local(observer, registry).up.is_near(-1.0, 1e-15)
+  expect observer.look_at(target, registry).elevation.is_near(-45.0, 1e-13)
+  expect observer.geodesic_to(target, registry).distance.is_near(pi / 2.0, 1e-14)
 }
 
 type Node = Int where 0 <= it < 7

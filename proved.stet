@@ -1,0 +1,56 @@
+// Laws that compare calls. Centered.in_system claims to apply the whole of the shortest chain, and
+// these say that every other call which crosses between systems gives the answer that follows from
+// it. So none can skip a shift, or just relabel a position.
+
+import ./src/iteration { Limit }
+import ./src/positions { Centered, Geographic }
+import ./src/registry { Registry }
+import ./src/systems { System }
+
+pub proof fn geographic_follows_the_chain(
+  position: Geographic,
+  system: System,
+  shifts: Registry,
+  limit: Limit,
+) {
+  claim if position.in_system(system, shifts, limit) returns moved {
+    if position.system == system {
+      identical(moved, position)
+    } else {
+      identical(moved, position.to_centered().in_system(system, shifts).to_geographic(limit))
+    }
+  }
+}
+
+pub proof fn offset_follows_the_chain(point: Centered, origin: Geographic, shifts: Registry) {
+  claim if point.to_local(origin, shifts) returns _ {
+    point.in_system(origin.system, shifts) succeeds
+  }
+
+  claim if point.to_local(origin, shifts) returns local
+      and point.in_system(origin.system, shifts) returns moved
+      and moved.to_local(origin, shifts) returns direct {
+    identical(local, direct)
+  }
+}
+
+pub proof fn view_follows_the_chain(observer: Geographic, target: Geographic, shifts: Registry) {
+  claim if target.to_local(observer, shifts) returns local {
+    identical(local, target.to_centered().to_local(observer, shifts))
+  }
+
+  claim if observer.look_at(target, shifts) returns view {
+    identical(view, target.to_local(observer, shifts).view())
+  }
+}
+
+pub proof fn geodesic_follows_the_chain(
+  start: Geographic,
+  target: Geographic,
+  shifts: Registry,
+  limit: Limit,
+) {
+  claim if start.geodesic_to(target, shifts, limit) returns way {
+    identical(way, start.geodesic_to(target.in_system(start.system, shifts, limit), shifts, limit))
+  }
+}
