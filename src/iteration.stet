@@ -22,19 +22,35 @@ pub NotSettled is Shown {
   }
 }
 
+// The value is finite, and the step to `next` moves it by at most 1 part in 10^13.
+spec fn has_settled(value: F64, next: F64) -> Bool {
+  value.is_finite() and (next - value).abs() <= 1e-13 * value.abs()
+}
+
 // Applies `step` until it leaves a value as it was, to within the tolerance, and returns that
 // value.
 pub fn settle(goal: Goal, limit: Limit, start: F64, step: pure fn(F64) -> F64) -> F64
     fails NotSettled {
-  claim if succeeds { (step(result) - result).abs() <= 1e-13 * result.abs() }
+  claim if succeeds { has_settled(result, step(result)) }
   claim if fails NotSettled(report) { report.goal == goal and report.limit == limit }
+
+  // It never goes past the limit, and only gives up once every step that's allowed has moved the
+  // value.
+  claim take_step.calls.size <= limit
+  claim if fails { take_step.calls.size == limit }
+  claim if fails {
+    every take_step(value, _) returned next { not has_settled(value, next) }
+  }
 
   var value = start
   for _ in 0..limit {
-    next = step(value)
-    if (next - value).abs() <= tolerance * value.abs() { return value }
+    next = take_step(value, step)
+    if value.is_finite() and (next - value).abs() <= tolerance * value.abs() { return value }
     value = next
   }
 
   fail NotSettled { goal, limit }
 }
+
+// A claim can't count the calls of a parameter, so they all go through here.
+fn take_step(value: F64, step: pure fn(F64) -> F64) -> F64 { step(value) }

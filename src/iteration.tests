@@ -11,4 +11,8 @@ test "a value that swings, or isn't finite, never settles" {
   expect settle(:latitude, 50, 1.0, _ => stray) fails NotSettled { .. }
 }
 
+test "a step back from infinity isn't within the tolerance" {
+  expect settle(:latitude, 50, F64.infinity(), toward_three) == 3.0
+}
+
 expect "{NotSettled { goal: :latitude, limit: 3 }}" == "the latitude didn't settle within 3 steps"
