@@ -44,6 +44,14 @@ pub fn latitude_and_height(ellipsoid: Ellipsoid, from_axis: F64, z: F64, limit: 
   (if z < 0.0 { -latitude } else { latitude }, height)
 }
 
+// Whether the point is on the axis, or is in the equator's plane to within 1 part in 10^307. Its
+// latitude then needs no iteration.
+pub spec fn has_formula(ellipsoid: Ellipsoid, from_axis: F64, z: F64) -> Bool {
+  squashed = z.abs() * ellipsoid.axis_ratio()
+  core = ellipsoid.radius * ellipsoid.eccentricity_squared()
+  from_axis == 0.0 or squashed / max(max(from_axis, squashed), core) < F64.smallest_normal()
+}
+
 // Returns the sine and cosine of the nearest surface point's reduced latitude, for z >= 0.
 //
 // With q = z * axis_ratio and c = radius * eccentricity_squared, they are q / k and

@@ -22,6 +22,15 @@ pub fn Geographic.geodesic_to(
   claim if succeeds { shifts.connects(target.system, @system) }
   claim if fails NotConnected(_) { not shifts.connects(target.system, @system) }
 
+  // An iteration that doesn't settle is reported, and isn't given a higher limit or a second try.
+  claim (fails NotSettled) == (iteration.settle failed _)
+  claim if fails NotSettled(report) { iteration.settle failed report }
+  claim before iteration.settle(goal, steps) {
+    steps == limit and not iteration.settle(goal) called
+  }
+
+  claim if succeeds { iteration.settle(:geodesic) returned _ }
+
   end = target.in_system(@system, shifts, limit)
   eastward = angles.wrap_longitude(end.longitude - @longitude)
   Solution { distance, initial_bearing, final_bearing } =

@@ -52,6 +52,14 @@ pub fn Local.to_centered(self) -> Centered fails Overflow {
 pub fn Local.to_geographic(self, limit: Limit = default_limit) -> Geographic
     fails NotSettled | Overflow {
   claim if succeeds { identical(result.system, @system) }
+  claim if succeeds { identical(result, @to_centered().to_geographic(limit)) }
+
+  // An iteration that doesn't settle is reported, and isn't given a higher limit or a second try.
+  claim (fails NotSettled) == (iteration.settle failed _)
+  claim if fails NotSettled(report) { iteration.settle failed report }
+  claim before iteration.settle(goal, steps) {
+    steps == limit and not iteration.settle(goal) called
+  }
 
   @to_centered().to_geographic(limit)
 }

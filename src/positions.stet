@@ -75,6 +75,13 @@ pub fn Geographic.in_system(
   claim if succeeds { result.system == system and shifts.connects(@system, system) }
   claim if fails NotConnected(_) { not shifts.connects(@system, system) }
 
+  // An iteration that doesn't settle is reported, and isn't given a higher limit or a second try.
+  claim (fails NotSettled) == (iteration.settle failed _)
+  claim if fails NotSettled(report) { iteration.settle failed report }
+  claim before iteration.settle(goal, steps) {
+    steps == limit and not iteration.settle(goal) called
+  }
+
   if @system == system {
     prove shifts.is_chain([system], @system, system)
     return self
@@ -103,6 +110,18 @@ pub fn Centered.to_geographic(self, limit: Limit = default_limit) -> Geographic
     fails NotSettled | Overflow {
   claim if succeeds { identical(result.system, @system) }
   claim if succeeds and @x == 0.0 and @y == 0.0 { result.longitude == 0.0 }
+
+  // An iteration that doesn't settle is reported, and isn't given a higher limit or a second try.
+  claim (fails NotSettled) == (iteration.settle failed _)
+  claim if fails NotSettled(report) { iteration.settle failed report }
+  claim before iteration.settle(goal, steps) {
+    steps == limit and not iteration.settle(goal) called
+  }
+
+  // Nor is the iteration skipped, unless the latitude has a formula.
+  claim if succeeds and not geocentric.has_formula(@system.ellipsoid, @x.hypot(@y), @z) {
+    iteration.settle(:latitude) returned _
+  }
 
   from_axis = @x.hypot(@y)
   if not from_axis.is_finite() { fail Overflow {} }
