@@ -1,5 +1,9 @@
 // Trigonometry in degrees.
 
+// The prover can't follow atan2, so these ranges are checked at run time. Neither admits a NaN.
+pub type Bearing = F64 where 0.0 <= it < 360.0
+pub type Elevation = F64 where -90.0 <= it <= 90.0
+
 // Returns the sine and the cosine. They're exact at every right angle, as they can't be in
 // radians, so a pole lies on the polar axis and not a nanometer beside it.
 pub fn sin_cos(degrees: F64) -> (F64, F64) {
@@ -21,7 +25,10 @@ pub fn wrap_longitude(degrees: F64) -> F64 {
 }
 
 // Returns a direction clockwise from north, from 0 up to 360. With no direction, it's 0.
-pub fn bearing(east: F64, north: F64) -> F64 {
+pub fn bearing(east: F64, north: F64) -> Bearing {
   if east == 0.0 and north == 0.0 { return 0.0 }
   east.atan2(north).to_degrees().floor_mod(360.0)
 }
+
+// Returns the angle above the horizon of a point that's `level` away along it, which is at least 0.
+pub fn elevation(up: F64, level: F64) -> Elevation { up.atan2(level).to_degrees() }

@@ -32,3 +32,20 @@ test "a bearing runs clockwise from north, and never reaches 360" {
   expect bearing(-1e-30, 1.0) == 0.0
   expect bearing(0.0, -0.0) == 0.0
 }
+
+test "any finite direction has a bearing and an elevation" (a: F64, b: F64) {
+  if not (a.is_finite() and b.is_finite()) { return }
+  expect 0.0 <= bearing(a, b) < 360.0
+  expect -90.0 <= elevation(a, b.abs()) <= 90.0
+}
+
+test "rounding never takes an angle past the end of its range" {
+  size = each(1e-300, 1.0, 6378137.0, F64.max_value())
+  for step in 0..2000 {
+    hair = size * F64(0.97).powi(step)
+    expect 45.0 <= elevation(size, hair) <= 90.0 and -90.0 <= elevation(-size, hair) <= -45.0
+    expect bearing(-hair, size) == 0.0 or 315.0 <= bearing(-hair, size) < 360.0
+  }
+
+  expect elevation(size, 0.0) == 90.0 and elevation(-size, 0.0) == -90.0
+}

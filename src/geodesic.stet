@@ -19,6 +19,10 @@ pub fn Geographic.geodesic_to(
     identical(result.system, @system) and result.distance.is_finite()
   }
 
+  claim if succeeds {
+    0.0 <= result.initial_bearing < 360.0 and 0.0 <= result.final_bearing < 360.0
+  }
+
   claim if succeeds { shifts.connects(target.system, @system) }
   claim if fails NotConnected(_) { not shifts.connects(target.system, @system) }
 

@@ -95,13 +95,17 @@ pub fn Local.view(self) -> View fails Overflow {
     identical(result.system, @system) and result.range.is_finite()
   }
 
+  claim if succeeds {
+    -90.0 <= result.elevation <= 90.0 and 0.0 <= result.azimuth < 360.0
+  }
+
   level = @east.hypot(@north)
   range = level.hypot(@up)
   if not range.is_finite() { fail Overflow {} }
   View {
     system: @system,
     range,
-    elevation: @up.atan2(level).to_degrees(),
+    elevation: angles.elevation(@up, level),
     azimuth: angles.bearing(@east, @north),
   }
 }
@@ -114,6 +118,9 @@ pub fn Geographic.look_at(self, target: Geographic, shifts: Registry = Registry(
   }
 
   claim if fails NotConnected(_) { not shifts.connects(target.system, @system) }
+  claim if succeeds {
+    result.range.is_finite() and -90.0 <= result.elevation <= 90.0 and 0.0 <= result.azimuth < 360.0
+  }
 
   target.to_local(self, shifts).view()
 }

@@ -1,6 +1,8 @@
 // Gives every call numbers of any size. It may report a failure, but mustn't panic or hang.
 
-import ellipsoid { Centered, Ellipsoid, Geographic, NotSettled, Overflow, Registry, Shift, System }
+import ellipsoid {
+  Centered, Ellipsoid, Geographic, Local, NotSettled, Overflow, Registry, Shift, System,
+}
 
 const radii = [5e-324, 1e-300, 1.0, 6378137.0, 1e300, F64.max_value()]
 const flattenings = [0.0, 5e-324, 1e-17, 0.003, 0.9, 1.0 - F64.epsilon() / 2.0]
@@ -18,6 +20,38 @@ test "centered coordinates of any size settle, or overflow" {
 
         expect found.system == system
       }
+    }
+  }
+}
+
+test "an offset of any size has a view, or overflows" {
+  origin = Geographic(System("round", Ellipsoid(1.0, 0.0)), 0.0, 0.0)
+  (east, north, up) = (each(lengths), each(lengths), each(lengths))
+  longest = max(max(east.abs(), north.abs()), up.abs())
+  view = Local(origin, east, north, up).view() catch Overflow(_) {
+    expect longest > 1e308
+    return
+  }
+
+  expect longest <= view.range <= 2.0 * longest
+  expect -90.0 <= view.elevation <= 90.0 and 0.0 <= view.azimuth < 360.0
+}
+
+const latitudes = [-90.0, -89.99999999999999, -5e-324, 0.0, 1e-300, 45.0, 90.0]
+const longitudes = [-179.99999999999997, -1e-300, 0.0, 5e-324, 90.0, 180.0]
+
+test "poles, antipodes and hairline gaps can be compared on any globe that isn't huge" {
+  system = System("odd", Ellipsoid(each(5e-324, 1.0, 1e300), each(flattenings)))
+  from = Geographic(system, each(latitudes), 0.0)
+  for latitude in latitudes {
+    for longitude in longitudes {
+      to = Geographic(system, latitude, longitude)
+      view = from.look_at(to)
+      expect -90.0 <= view.elevation <= 90.0 and 0.0 <= view.azimuth < 360.0
+
+      way = from.geodesic_to(to, limit: 20) catch NotSettled(_) { continue }
+      expect way.distance >= 0.0
+      expect 0.0 <= way.initial_bearing < 360.0 and 0.0 <= way.final_bearing < 360.0
     }
   }
 }
