@@ -151,6 +151,7 @@ pub fn Centered.in_system(self, system: System, shifts: Registry) -> Centered
     succeeds and identical(vec3(result.x, result.y, result.z), vec3(@x, @y, @z))
   }
 
+  prove if @system == system { shifts.is_chain([system], @system, system) }
   centered(system, carry(shifts, @point(), @system, system))
 }
 

@@ -113,6 +113,9 @@ pub spec fn Registry.connects(self, from: System, to: System) -> Bool {
 // Returns the systems along the chain with the fewest shifts, including both ends. The chain for
 // the other direction is its reverse, even if several are as short.
 pub fn Registry.chain(self, from: System, to: System) -> List<System> fails NotConnected {
+  claim never panics
+  claim terminates
+  claim if fails NotConnected(report) { identical(report.from, from) and identical(report.to, to) }
   claim if succeeds { @is_chain(result, from, to) }
   claim every other: List<System> {
     if @is_chain(other, from, to) { succeeds and result.size <= other.size }
@@ -129,6 +132,7 @@ pub fn Registry.chain(self, from: System, to: System) -> List<System> fails NotC
 
   if not (@knows(from) and @knows(to)) { fail NotConnected { from, to } }
   names = routes.shortest(@links, from.name, to.name) else fail NotConnected { from, to }
+  prove every i in 0..names.size { @links.has(names[i]) } by { cases i == 0 }
   chain = names.map(name => System { name, ellipsoid: @ellipsoids[name] })
   prove every i in 0..chain.size { chain[i].name == names[i] and @knows(chain[i]) }
   prove every i in 1..chain.size { routes.is_linked(@links, names[i - 1], names[i]) }

@@ -78,6 +78,8 @@ fn route_back(links: Links, start: Text, goal: Text) -> List<Text>? {
 
 // Visits the names breadth first, a whole level at a time, until it has found `goal` or them all.
 fn search(links: Links, start: Text, goal: Text) -> Visits {
+  proved require is_two_way(links)
+
   claim leads_back(links, result, start) and is_finished(links, result, goal)
 
   var visits = Visits(), level: List<Text> = [start], depth = 0
@@ -95,9 +97,12 @@ fn search(links: Links, start: Text, goal: Text) -> Visits {
     }
 
     invariant if visits.has(goal) { visits[goal].depth == depth }
+    invariant depth + level.size <= visits.size <= links.size + 1
+    decreases links.size + 1 - depth
 
     level = visit_next_level(links, edit visits, level, depth)
     depth += 1
+    proof visits_are_few(links, visits, start)
   }
 
   visits
@@ -106,6 +111,7 @@ fn search(links: Links, start: Text, goal: Text) -> Visits {
 // Visits and returns the new names that are linked to those of `level`, which is at `depth`.
 fn visit_next_level(links: Links, edit visits: Visits, level: [Text], depth: Size) -> List<Text> {
   claim adds_level(links, old visits, visits, level, result, depth)
+  claim visits.size == old visits.size + result.size
   claim every name in level {
     every neighbor: Text {
       if is_linked(links, name, neighbor) { visits.has(neighbor) }

@@ -70,3 +70,14 @@ proof fn search_keeps_up(
 
   if 0 <= at < route.size - 1 { search_keeps_up(links, visits, route, goal, start, at + 1) }
 }
+
+// Every visit but the first is to a name that has links, so a search runs out of them.
+proof fn visits_are_few(links: Links, visits: Visits, start: Text) {
+  require is_two_way(links), leads_back(links, visits, start)
+
+  claim visits.size <= links.size + 1
+
+  prove every name, visit in visits { name == start or is_linked(links, name, visit.previous) }
+
+  pigeonhole(visits.keys(), name => name, links.keys() + [start])
+}
