@@ -1,6 +1,6 @@
 // Laws that compare calls. Centered.in_system claims to apply the whole of the shortest chain, and
-// these say that every other call which crosses between systems gives the answer that follows from
-// it. So none can skip a shift, or just relabel a position.
+// most of these say that another call which crosses between systems gives the answer that follows
+// from it. So none can skip a shift, or just relabel a position.
 
 import ./src/iteration { Limit }
 import ./src/positions { Centered, Geographic }
@@ -52,5 +52,12 @@ pub proof fn geodesic_follows_the_chain(
 ) {
   claim if start.geodesic_to(target, shifts, limit) returns way {
     identical(way, start.geodesic_to(target.in_system(start.system, shifts, limit), shifts, limit))
+  }
+}
+
+// A position comes back by the chain that it went out by, even if another is as short.
+pub proof fn way_back_is_the_reverse(shifts: Registry, from: System, to: System) {
+  claim if shifts.chain(from, to) returns out and shifts.chain(to, from) returns back {
+    back == out.reversed()
   }
 }
