@@ -20,6 +20,19 @@ test "a quarter turn about each axis is right-handed, and comes before the trans
   expect Transform(about_z).apply(point) == vec3(8.0, 1.0, 3.0)
 }
 
+test "a turn is as large as it says, from a microarcsecond to more than a circle" {
+  degrees = each(1e-6 / 3600.0, 1.0, 135.0, 200.0, -300.0, 400.0)
+  turn = Transform(Shift { rotation_arcseconds: [0.0, 0.0, degrees * 3600.0] })
+  expected = vec3(degrees.to_radians().cos(), degrees.to_radians().sin(), 0.0)
+  expect (turn.apply(vec3(1.0, 0.0, 0.0)) - expected).length() < 2e-15
+}
+
+test "a shift may change the unit of length" {
+  to_kilometers = Transform(Shift { scale_ppm: -999_000.0 })
+  expect to_kilometers.apply(vec3(5000.0, 0.0, 0.0)) == vec3(5.0, 0.0, 0.0)
+  expect to_kilometers.inverse().apply(vec3(5.0, 0.0, 0.0)) == vec3(5000.0, 0.0, 0.0)
+}
+
 fn floats(parts: [i16; 3], unit: F64) -> [F64; 3] {
   [F64(parts[0]) * unit, F64(parts[1]) * unit, F64(parts[2]) * unit]
 }

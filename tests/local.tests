@@ -1,5 +1,5 @@
 import ellipsoid { Centered, Geographic, Invalid, Local, NotConnected, Overflow, View }
-import ./helpers { Place, british_shifts, degrees, gap, globe, osgb36, wgs84 }
+import ./helpers { Percent, Place, british_shifts, degrees, gap, globe, osgb36, wgs84 }
 
 test "the EPSG's worked example has its published local coordinates" {
   origin = Geographic(wgs84(), 55.0, 5.0, 200.0)
@@ -16,6 +16,21 @@ test "a position comes back from any local frame" (from: Place, to: Place) {
   local = point.to_local(from.on(wgs84(), -20.0))
   expect gap(local.to_centered(), point.to_centered()) < 2e-8
   expect gap(local.to_geographic().to_centered(), point.to_centered()) < 2e-8
+}
+
+test "a position comes back from a frame at any height, on any globe" (
+  from: Place,
+  to: Place,
+  f: Percent,
+) {
+  system = globe(F64(f) / 100.0)
+  for height in [-0.9, 0.0, 0.01, 5000.0] {
+    point = to.on(system, 0.5)
+    local = point.to_local(from.on(system, height))
+    error = 1e-14 * (2.0 + height)
+    expect gap(local.to_centered(), point.to_centered()) < error
+    expect gap(local.to_geographic().to_centered(), point.to_centered()) < 10.0 * error
+  }
 }
 
 test "going up changes only the height" (place: Place) {
@@ -39,6 +54,14 @@ test "the range is the straight distance" (from: Place, to: Place) {
   view = observer.look_at(target)
   expect view.range.is_near(gap(observer.to_centered(), target.to_centered()), 2e-8)
   expect -90.0 <= view.elevation <= 90.0 and 0.0 <= view.azimuth < 360.0
+}
+
+test "following a view's angles for its range leads to the point" (east: i8, north: i8, up: i8) {
+  view = Local(Geographic(wgs84(), 10.0, 20.0), F64(east), F64(north), F64(up)).view()
+  (elevation, azimuth) = (view.elevation.to_radians(), view.azimuth.to_radians())
+  expect (view.range * elevation.cos() * azimuth.sin()).is_near(F64(east), 1e-12)
+  expect (view.range * elevation.cos() * azimuth.cos()).is_near(F64(north), 1e-12)
+  expect (view.range * elevation.sin()).is_near(F64(up), 1e-12)
 }
 
 test "a point overhead has elevation 90, and the observer's own place has 0" {
