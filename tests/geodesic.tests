@@ -55,6 +55,22 @@ test "the equator is a circle, for a hair's breadth and across the date line" {
   expect across.initial_bearing == 270.0 and across.final_bearing == 270.0
 }
 
+test "a short way across the date line is as long as it is anywhere else" {
+  (system, half) = (globe(each(0.003, 0.5)), F64(0.5).powi(each(10, 40)))
+  across = way(system, (30.0, 180.0 - half), (30.0, half - 180.0))
+  expect across == way(system, (30.0, -half), (30.0, half))
+}
+
+test "a hair short of the antipode of a sphere, the way is the shorter one" {
+  hair = each(1e-3, 1e-9)
+  eastward = way(globe(0.0), (0.0, 0.0), (0.0, 180.0 - hair))
+  expect eastward.initial_bearing == 90.0 and eastward.final_bearing == 90.0
+  expect eastward.distance.is_near(pi - hair.to_radians(), 1e-14)
+
+  southward = way(globe(0.0), (0.0, 0.0), (-hair, 180.0))
+  expect southward.initial_bearing == 180.0 and southward.final_bearing == 0.0
+}
+
 test "a bearing at a pole is measured as if on longitude 0" {
   expect way(wgs84(), (90.0, 55.0), (10.0, 90.0)).initial_bearing == 90.0
   expect way(wgs84(), (10.0, 90.0), (90.0, 55.0)).final_bearing == 270.0

@@ -1,8 +1,8 @@
 // Checks geodesics against models that share no arithmetic with the package.
 
-import ellipsoid { Geodesic, Geographic, Local, NotSettled }
+import ellipsoid { Centered, Geodesic, Geographic, Local, NotSettled }
 import vectors { Vec3, vec3 }
-import ./helpers { Percent, Place, globe, wgs84 }
+import ./helpers { LongitudeTenths, Percent, Place, globe, wgs84 }
 
 fn settled(from: Geographic, to: Geographic) -> Geodesic? {
   from.geodesic_to(to) catch NotSettled(_) { return none }
@@ -134,4 +134,49 @@ test "up to a flattening of 0.5, points within 60 degrees of longitude always se
   system = globe(F64(f + 1) / 200.0)
   to = Geographic(system, F64(b.latitude) / 10.0, F64(a.longitude) / 10.0 + F64(b.longitude) / 30.0)
   expect a.on(system).geodesic_to(to) succeeds
+}
+
+// A place on one face of a globe that's as flat as a coin.
+data Spot { from_center: Percent, longitude: LongitudeTenths }
+
+fn Spot.on_face(self, side: F64) -> Geographic {
+  (coin, out) = (globe(1.0 - 1e-7), F64(@from_center) / 100.0)
+  z = side * coin.ellipsoid.polar_radius() * (1.0 - out * out).sqrt()
+  Geographic(coin, Centered(coin, out, 0.0, z).to_geographic().latitude, F64(@longitude) / 10.0)
+}
+
+test "on one face of a coin, the shortest way is a straight line" (a: Spot, b: Spot) {
+  (from, to) = (a.on_face(1.0), b.on_face(1.0))
+  way = settled(from, to) else {
+    // Vincenty's iteration diverges for far-apart points that are both toward the rim.
+    expect min(a.from_center, b.from_center) > 50
+    return
+  }
+
+  expect way.distance.is_near((point(from) - point(to)).length(), 1e-11)
+}
+
+// The shortest of the ways from one face to the other that cross the rim at a whole tenth of a
+// degree. It's at most 1e-4 longer than the best of all.
+fn shortest_over_rim(from: Geographic, to: Geographic) -> F64 {
+  (start, end) = (point(from), point(to))
+  var shortest = F64.infinity()
+  for tenths in 0..3600 {
+    angle = (F64(tenths) / 10.0).to_radians()
+    rim = vec3(angle.cos(), angle.sin(), 0.0)
+    shortest = min(shortest, (rim - start).length() + (end - rim).length())
+  }
+
+  shortest
+}
+
+test "between the faces of a coin, no way over the rim is shorter" (a: Spot, b: Spot) {
+  (from, to) = (a.on_face(1.0), b.on_face(-1.0))
+  way = settled(from, to) else {
+    expect min(a.from_center, b.from_center) > 50 or (a.longitude - b.longitude).abs() > 900
+    return
+  }
+
+  over_rim = shortest_over_rim(from, to)
+  expect over_rim - 1e-4 <= way.distance <= over_rim + 1e-11
 }
