@@ -77,6 +77,7 @@ proof fn visits_are_few(links: Links, visits: Visits, start: Text) {
 
   claim visits.size <= links.size + 1
 
+  // The link that a visit came along also leads back, so its name is a key of `links`.
   prove every name, visit in visits { name == start or is_linked(links, name, visit.previous) }
 
   pigeonhole(visits.keys(), name => name, links.keys() + [start])
