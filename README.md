@@ -66,16 +66,31 @@ A `Shift` has a `translation`, `rotation_arcseconds` and `scale_ppm`, all zero b
 Expect `NotSettled` from `geodesic_to` for points that are nearly opposite, where Vincenty's iteration doesn't converge. On the Earth, that's within about a degree of the antipode. The region grows with the flattening: it took in under 1% of sampled pairs at 0.1 (about Saturn's), 16% at 0.5 and 60% at 0.9. Distances that do settle stay accurate on such globes, because the package integrates numerically where Vincenty used series.
 
 ## What's proved
+**Systems and shifts**
 - No call converts or compares across two systems unless registered shifts connect them, and none fails with `NotConnected` if they do.
-- A chain is made of registered shifts, and no chain is shorter. Applying its shifts to a position is only tested.
-- Registering a shift links that pair of systems and no other, and a refused one changes nothing.
-- The loop that both iterations run in only returns a value that another step would move by at most 1 part in 10^13, and a geodesic is only returned if that loop succeeded. The steps themselves, and counting them against the limit, are only tested.
+- A chain is made of registered shifts, no chain is shorter, and the way back is its reverse. The search for it always ends, and never panics.
+- Every call that crosses between systems takes the position through each shift of that chain, once and in order. The arithmetic of a single shift, and that its inverse undoes it, are only tested.
+- Registering a shift links that pair of systems and no other. The link holds the shift that was given in that direction, and its inverse in the other. Earlier shifts keep their numbers, and a refused one changes nothing.
+
+**Iterations**
+- `to_geographic`, a Geographic's `in_system` and `geodesic_to` fail with `NotSettled` exactly when one of their iterations doesn't settle. Each iteration gets the limit that you passed, and is never tried again.
+- An iteration takes no more steps than its limit, and only gives up once it has taken them all and none has settled. Settled means that the value is finite, and that another step would move it by at most 1 part in 10^13.
+- A geodesic is only returned after its iteration has settled. So is a latitude, except on the polar axis or in the equator's plane, where it has a formula. The steps themselves, and the arithmetic that turns a settled value into an answer, are only tested.
+
+**Results**
 - A position at latitude 90 or -90 has longitude 0, and so does one that's converted from x = y = 0.
-- Each result carries the system that it was asked for in. Coordinates, ranges and distances are finite, which is checked on every call.
+- Each result carries the system that it was asked for in.
+
+## What's checked on every call
+The prover can't follow trigonometry, so these hold because the code tests its own answer. What's proved is that no result gets past the test.
+- Coordinates, heights, ranges and distances are finite. If one isn't, the call fails with `Overflow`.
+- Latitudes, longitudes, elevations, azimuths and bearings are in their ranges, and so aren't NaN. If a computed one weren't, the call would panic. No input is known to cause that.
 
 ## What's only tested
 All of the trigonometry, and so the accuracy of every number:
 - Conversions, shifts and distances match worked examples from the Ordnance Survey, the EPSG and Geoscience Australia.
-- Round trips on the Earth return to within 20 nanometers near the surface, and a tie between chains is broken the same way in both directions.
-- Distances on the Earth agree with Vincenty's series to 0.1 mm. On flatter globes, they and their bearings agree with a simulated bead that slides over the surface, and no sampled detour is shorter.
-- Extreme floats give an answer or a failure, and not a panic. That a computed latitude or longitude is in range is checked at run time.
+- Round trips on the Earth return to within 20 nanometers near the surface. Those through centered and local coordinates are also tried on flattenings up to 0.99.
+- A view's range, elevation and azimuth lead back to its point.
+- Distances on the Earth agree with Vincenty's series to 0.1 mm. On flatter globes, they and their bearings agree with a simulated bead that slides over the surface, and no sampled detour is shorter. On a globe as flat as a coin, they agree with straight lines across its faces and over its rim.
+- Ordinary input gets an answer. No proof says which iterations settle, or that `Overflow` is kept for lengths near the largest float.
+- Extreme floats give an answer or a failure, and not a panic or a hang. The loop that integrates along a geodesic isn't proved to end.
