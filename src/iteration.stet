@@ -32,6 +32,10 @@ spec fn has_settled(value: F64, next: F64) -> Bool {
 pub fn settle(goal: Goal, limit: Limit, start: F64, step: pure fn(F64) -> F64) -> F64
     fails NotSettled {
   claim if succeeds { has_settled(result, step(result)) }
+  claim if succeeds {
+    last take_step(value, _) returned _ and identical(value, result)
+  }
+
   claim if fails NotSettled(report) { report.goal == goal and report.limit == limit }
 
   // It never goes past the limit, and only gives up once every step that's allowed has moved the
