@@ -62,16 +62,32 @@ test "a shift that conflicts or is invalid is refused, and leaves nothing behind
 
 type Node = Int where 0 <= it < 7
 
-test "chains are as short as Floyd and Warshall say" (pairs: List<(Node, Node)>) {
+// From `start`, takes the earliest registered shift that leads nearer to `goal`, until it's there.
+fn earliest_way(neighbors: [List<Node>], hops: [List<Int>], start: Node, goal: Node) -> List<Node> {
+  var way: List<Node> = [start], at = start
+  while at != goal {
+    at = neighbors[at].first_where(next => hops[next][goal] < hops[at][goal])
+      else panic("some neighbor is nearer")
+    way.push(at)
+  }
+
+  way
+}
+
+test "chains are as short as Floyd and Warshall say, and earlier shifts win a tie" (
+  pairs: List<(Node, Node)>,
+) {
   far = 99
   systems = List.filled_by(7, node => system("{node}"))
-  var registry = Registry()
+  var registry = Registry(), neighbors = List.filled(7, List<Node>())
   var hops = List.filled_by(7, a => List.filled_by(7, b => if a == b { 0 } else { far }))
   for (a, b) in pairs {
     if hops[a][b] != far { continue }
     registry.register(systems[a], systems[b], Shift {})
     hops[a][b] = 1
     hops[b][a] = 1
+    neighbors[a].push(b)
+    neighbors[b].push(a)
   }
 
   for via in 0..7 {
@@ -87,6 +103,10 @@ test "chains are as short as Floyd and Warshall say" (pairs: List<(Node, Node)>)
       } else {
         expect registry.chain(from, to).size == hops[a][b] + 1
         expect registry.chain(to, from) == registry.chain(from, to).reversed()
+        if from.name < to.name {
+          way = earliest_way(neighbors, hops, a, b)
+          expect registry.chain(from, to) == way.map(node => systems[node])
+        }
       }
     }
   }
