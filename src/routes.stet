@@ -82,6 +82,9 @@ fn search(links: Links, start: Text, goal: Text) -> Visits {
 
   claim leads_back(links, result, start) and is_finished(links, result, goal)
 
+  // It only visits names that are nearer than the goal. A hub may have thousands that are as far.
+  claim every name, visit in result { name == goal or not is_within(result, goal, visit.depth) }
+
   var visits = Visits(), level: List<Text> = [start], depth = 0
   visits[start] = Visit { depth, previous: start }
   while not level.is_empty() and not visits.has(goal) {
