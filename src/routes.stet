@@ -76,7 +76,8 @@ fn route_back(links: Links, start: Text, goal: Text) -> List<Text>? {
   route
 }
 
-// Visits the names breadth first, a whole level at a time, until it has found `goal` or them all.
+// Visits the names breadth first, a whole level at a time, until one is linked to `goal` or there
+// are no more.
 fn search(links: Links, start: Text, goal: Text) -> Visits {
   proved require is_two_way(links)
 
@@ -99,9 +100,14 @@ fn search(links: Links, start: Text, goal: Text) -> Visits {
       if visit.depth < depth { is_explored(links, visits, name) }
     }
 
-    invariant if visits.has(goal) { visits[goal].depth == depth }
+    invariant if visits.has(goal) { depth == 0 }
     invariant depth + level.size <= visits.size <= links.size + 1
     decreases links.size + 1 - depth
+
+    if level.find_where(name => links.get(name)?.has(goal) else false) is some(at) {
+      visits[goal] = Visit { depth: depth + 1, previous: level[at] }
+      return visits
+    }
 
     level = visit_next_level(links, edit visits, level, depth)
     depth += 1

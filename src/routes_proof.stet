@@ -23,10 +23,10 @@ spec fn is_explored(links: Links, visits: Visits, name: Text) -> Bool {
   }
 }
 
-// Nothing that's nearer than the goal is left to explore.
+// Nothing that could lead to the goal in fewer links is left to explore.
 spec fn is_finished(links: Links, visits: Visits, goal: Text) -> Bool {
   every name, visit in visits {
-    is_within(visits, goal, visit.depth) or is_explored(links, visits, name)
+    is_within(visits, goal, visit.depth + 1) or is_explored(links, visits, name)
   }
 }
 
