@@ -8,6 +8,20 @@
   for Vincenty and a report. On very flat globes, that turns away many pairs (README.md).
 - **What is a shift?** The spec doesn't say. Here it is a translation, a rotation and a change of
   scale of the centered coordinates (a Helmert transformation), and it works in both directions.
+- **Should a rotation use the small-angle matrix that published shifts assume?** Here it's one true
+  rotation, about the axis that the three angles form. On the Earth, the two differ by up to 2 mm at
+  5 arcseconds, 3 cm at 20 and 27 cm at 60.
+- **Should a point within rounding of the polar axis count as on it?** Here it doesn't. So about one
+  time in ten, a pole that goes to a distant local frame or another system comes back nanometers off
+  the axis, with any longitude, and bearings from it turn by that much. Snapping it to the axis would
+  need a tolerance. The azimuth of a point straight overhead is noise for the same reason.
+- **Should a depth that goes past the axis or the equator's plane be refused?** Here it's kept as
+  given. One that just reaches the axis keeps its longitude, in spite of rule 4. One that goes further
+  has another nearest surface point, which `geodesic_to` measures to if it has to change systems. On
+  the Earth, that takes a depth of over 6,300 km.
+- **Should an extremely flat globe be refused?** Here it isn't, though a latitude in degrees is too
+  coarse for rule 6 on its faces. Converting to one can move a point by 3e-16 / (1 - flattening) of
+  the radius. That's 3e-14 at 0.99, but most of the radius at the flattest that's allowed.
 
 ## Rules that must always hold
 1. Two positions in different reference systems are never compared, unless shifts that I
@@ -22,19 +36,15 @@
 ## Other rules
 - A longitude may be any finite number. It's stored above -180 and up to 180.
 - A latitude of exactly 90 or -90 drops its longitude, so frames and bearings at a pole are as on
-  longitude 0. A point that rounding leaves a hair off the axis keeps the longitude that it has, as
-  does a Geographic that's built with a depth that happens to reach the axis.
+  longitude 0.
 - A point inside the globe gets the latitude of the nearest surface point, and the northern one if
   two tie. The center is at latitude 90.
-- A shift's three angles are one true rotation, about the axis that they form. The usual small-angle
-  matrix differs from that by a millimeter or two at 5 arcseconds on the Earth.
 - If chains tie, the search starts from the end whose name sorts first, tries shifts in the order
   that they were registered, and takes the first chain that it finds.
 - A system is connected to itself, even if it was never registered.
 - A registered shift can't be replaced or removed. Build another registry.
-- A point seen from itself has elevation 0 and azimuth 0, and its geodesic has bearings of 0. For a
-  point straight above or below, the azimuth is only rounding noise.
+- A point seen from itself has elevation 0 and azimuth 0, and its geodesic has bearings of 0.
 - Exactly opposite points do get a distance. Their geodesic goes over the north pole, or from a pole
-  along longitude 0.
+  along longitude 0. They have to be opposite as floats, which 76.035 and 256.035 aren't.
 - The `limit` of `geodesic_to` applies to each of its iterations: the target's latitude, if it has to
   change systems, and then the geodesic. `NotSettled` says which one it was.

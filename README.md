@@ -55,20 +55,22 @@ A comparison is made in the system of the observer, origin or start. Within one 
 
 A `Shift` has a `translation`, `rotation_arcseconds` and `scale_ppm`, all zero by default. Rotations have the "position vector" signs, so negate any that are published as "coordinate frame".
 
+Each call searches for its chain anew. A direct shift, or two through a hub such as WGS 84, takes no longer in a large registry. A longer chain can take time for every registered shift, so to move millions of points along one, register just its shifts.
+
 | Failure | When |
 |-|-|
 | `NotConnected` | No chain of registered shifts connects the two systems. |
 | `NotSettled` | An iteration didn't settle within its limit. That's 1,000 steps, unless you pass `limit:` to `geodesic_to`, `to_geographic` or a Geographic's `in_system`. |
-| `Invalid` | An argument is out of range, or isn't finite. |
+| `Invalid` | An argument is out of range, or isn't finite. But a `limit` below 1 panics, so check one from outside with `Limit.of(n)`. |
 | `Conflict` | A shift has the same system at both ends, its pair already has one, or a name is registered with another ellipsoid. |
 | `Overflow` | A length is too large for a 64-bit float. |
 
-Expect `NotSettled` from `geodesic_to` for points that are nearly opposite, where Vincenty's iteration doesn't converge. On the Earth, that's within about a degree of the antipode. The region grows with the flattening: it took in under 1% of sampled pairs at 0.1 (about Saturn's), 16% at 0.5 and 60% at 0.9. Distances that do settle stay accurate on such globes, because the package integrates numerically where Vincenty used series.
+Expect `NotSettled` from `geodesic_to` for points that are nearly opposite, where Vincenty's iteration doesn't converge. On the Earth, that's within about a degree of the antipode. The region grows with the flattening: it took in under 1% of sampled pairs at 0.1 (about Saturn's), 16% at 0.5 and 60% at 0.9. Above about 0.97, even two neighbors on the equator need a higher limit. Distances that do settle stay accurate on such globes, because the package integrates numerically where Vincenty used series.
 
 ## What's proved
 **Systems and shifts**
 - No call converts or compares across two systems unless registered shifts connect them, and none fails with `NotConnected` if they do.
-- A chain is made of registered shifts, no chain is shorter, and the way back is its reverse. The search for it always ends, and never panics.
+- A chain is made of registered shifts, no chain is shorter, and the way back is its reverse. The search for it always ends, and never panics. Which chain wins a tie is only tested.
 - Every call that crosses between systems takes the position through each shift of that chain, once and in order. The arithmetic of a single shift, and that its inverse undoes it, are only tested.
 - Registering a shift links that pair of systems and no other. The link holds the shift that was given in that direction, and its inverse in the other. Earlier shifts keep their numbers, and a refused one changes nothing.
 
@@ -89,7 +91,7 @@ The prover can't follow trigonometry, so these hold because the code tests its o
 ## What's only tested
 All of the trigonometry, and so the accuracy of every number:
 - Conversions, shifts and distances match worked examples from the Ordnance Survey, the EPSG and Geoscience Australia.
-- Round trips on the Earth return to within 20 nanometers near the surface. Those through centered and local coordinates are also tried on flattenings up to 0.99.
+- Round trips on the Earth return to within 20 nanometers near the surface. Those through centered and local coordinates are also tried on flattenings up to 0.99. Flatter globes lose digits, as NOTES.md explains.
 - A view's range, elevation and azimuth lead back to its point.
 - Distances on the Earth agree with Vincenty's series to 0.1 mm. On flatter globes, they and their bearings agree with a simulated bead that slides over the surface, and no sampled detour is shorter. On a globe as flat as a coin, they agree with straight lines across its faces and over its rim.
 - Ordinary input gets an answer. No proof says which iterations settle, or that `Overflow` is kept for lengths near the largest float.
