@@ -111,6 +111,12 @@ pub fn Centered.to_geographic(self, limit: Limit = default_limit) -> Geographic
   claim if succeeds { identical(result.system, @system) }
   claim if succeeds and @x == 0.0 and @y == 0.0 { result.longitude == 0.0 }
 
+  // A point that's only rounding away from the axis is a pole. That close to the axis, its distance
+  // from the center is |z|.
+  claim if succeeds and @x.hypot(@y) <= 1e-14 * max(@system.ellipsoid.radius, @z.abs()) {
+    result.longitude == 0.0 and result.latitude == if @z < 0.0 { -90.0 } else { 90.0 }
+  }
+
   // An iteration that doesn't settle is reported, and isn't given a higher limit or a second try.
   claim (fails NotSettled) == (iteration.settle failed _)
   claim if fails NotSettled(report) { iteration.settle failed report }

@@ -1,7 +1,7 @@
 // A pole stays a pole, though rounding leaves it a little off the axis.
 
 import ellipsoid { Centered, Ellipsoid, Geographic, Registry, Shift, System }
-import ./helpers { wgs84 }
+import ./helpers { Percent, Place, globe, wgs84 }
 
 test "ED50's north pole comes back from WGS 84, and keeps its bearings" {
   ed50 = System("ED50", Ellipsoid(6378388.0, 1.0 / 297.0))
@@ -41,4 +41,86 @@ test "a latitude and longitude that are given beside the axis are kept" {
   given = Geographic(wgs84(), 89.99999999999999, 48.0)
   expect (given.latitude, given.longitude) == (89.99999999999999, 48.0)
   expect given.in_system(wgs84(), Registry()) == given
+}
+
+type UpToNinety = Int where 0 <= it <= 90
+
+// Both poles, at heights from just under the surface to far above it.
+fn poles(system: System) -> List<Geographic> {
+  var found = List<Geographic>()
+  for latitude in [90.0, -90.0] {
+    for radii in [-0.05, 0.0, 4e-4, 1.0, 60.0] {
+      found.push(Geographic(system, latitude, 0.0, radii * system.ellipsoid.radius))
+    }
+  }
+
+  found
+}
+
+fn is_same_pole(back: Geographic, pole: Geographic) -> Bool {
+  back.latitude == pole.latitude
+    and back.longitude == 0.0
+    and back.height.is_near(pole.height, 1e-14 * max(pole.system.ellipsoid.radius, pole.height))
+}
+
+test "a pole comes back from any frame on the surface" (origin: Place, f: UpToNinety) {
+  for radius in [1e-300, 1.0, 6378137.0, 1e300] {
+    system = System("home", Ellipsoid(radius, F64(f) / 100.0))
+    for pole in poles(system) {
+      expect is_same_pole(pole.to_local(origin.on(system)).to_geographic(), pole)
+    }
+  }
+}
+
+test "a pole comes back from any system that's placed nearby" (
+  numbers: [i8; 8],
+  f: UpToNinety,
+  other_f: UpToNinety,
+) {
+  home = System("home", Ellipsoid(6378137.0, F64(f) / 100.0))
+  for size in [1e-9, 1e-3, 1.0, 100.0] {
+    away = System("away", Ellipsoid(6378137.0 + size * F64(numbers[0]), F64(other_f) / 100.0))
+    var registry = Registry()
+    registry.register(home, away, Shift {
+      translation: [size * F64(numbers[1]), size * F64(numbers[2]), size * F64(numbers[3])],
+      rotation_arcseconds: [size * F64(numbers[4]), size * F64(numbers[5]), size * F64(numbers[6])],
+      scale_ppm: size * F64(numbers[7]),
+    })
+
+    for pole in poles(home) {
+      expect is_same_pole(pole.in_system(away, registry).in_system(home, registry), pole)
+    }
+  }
+}
+
+test "the axis ends at 1e-14 of the radius or of the distance, in any direction" (
+  toward: Place,
+  f: UpToNinety,
+) {
+  system = globe(F64(f) / 100.0)
+  longitude = F64(toward.longitude) / 10.0
+  (x, y) = (longitude.to_radians().cos(), longitude.to_radians().sin())
+  for z in [0.0, -0.0, 1e-20, -1e-20, 0.3, -1.0, 7.0, -1e300] {
+    edge = 1e-14 * max(1.0, z.abs())
+    inside = Centered(system, 0.999 * edge * x, 0.999 * edge * y, z)
+    height = z.abs() - system.ellipsoid.polar_radius()
+    expect inside.to_geographic()
+      == Geographic(system, if z < 0.0 { -90.0 } else { 90.0 }, 0.0, height)
+    expect Centered(system, edge, 0.0, z).to_geographic() == inside.to_geographic()
+
+    outside = Centered(system, 1.001 * edge * x, 1.001 * edge * y, z).to_geographic()
+    expect outside.latitude.abs() < 90.0 and outside.longitude.is_near(longitude, 1e-12)
+  }
+}
+
+test "centered and local coordinates beside the axis are never moved onto it" (f: Percent) {
+  system = globe(F64(f) / 100.0)
+  other = System("other", system.ellipsoid)
+  var registry = Registry()
+  registry.register(system, other, Shift {})
+
+  point = Centered(system, 0.0, 1e-15, 2.0)
+  expect point.in_system(other, registry) == Centered(other, 0.0, 1e-15, 2.0)
+  local = point.to_local(Geographic(system, 90.0, 0.0))
+  expect local.east == 1e-15 and local.to_centered().y == 1e-15
 }
