@@ -11,10 +11,10 @@
 - **Should a rotation use the small-angle matrix that published shifts assume?** Here it's one true
   rotation, about the axis that the three angles form. On the Earth, the two differ by up to 2 mm at
   5 arcseconds, 3 cm at 20 and 27 cm at 60.
-- **Should a point within rounding of the polar axis count as on it?** Here it doesn't. So about one
-  time in ten, a pole that goes to a distant local frame or another system comes back nanometers off
-  the axis, with any longitude, and bearings from it turn by that much. Snapping it to the axis would
-  need a tolerance. The azimuth of a point straight overhead is noise for the same reason.
+- **Which gives way when a shift moves a pole by just the axis's tolerance?** Each system has its
+  own tolerance: 63.781 nm on WGS 84, and 63.784 on ED50. A shift of 63.782 nm sideways puts
+  WGS 84's pole on ED50's axis, and from there it's too far out to come back as a pole. The
+  tolerance is kept as it was given, so rule 8 fails for a shift that's between the two.
 - **Should a depth that goes past the axis or the equator's plane be refused?** Here it's kept as
   given. One that just reaches the axis keeps its longitude, in spite of rule 4. One that goes further
   has another nearest surface point, which `geodesic_to` measures to if it has to change systems. On
@@ -28,10 +28,14 @@
    registered connect the systems. If they do, I'm not turned away.
 2. No chain of my shifts is shorter than the one that's used.
 3. I'm never handed the last guess of an iteration that didn't settle within its limit.
-4. A point on the polar axis has longitude zero.
+4. A point on the polar axis has longitude zero. When a conversion works out a latitude, that takes
+   in any point within 1e-14 of the radius, or of its distance from the center if that's greater.
+   It gets latitude 90, or -90 south of the equator's plane.
 5. Every result says which reference system it's in, and none holds a NaN or an infinity.
 6. Converting a position to another form or system, and back, leaves it where it was.
 7. A surface distance is that of the shortest way, however flat my globe is.
+8. Up to flattening 0.9, a pole that I take to a system placed nearby, or to a local frame on the
+   surface, comes back with longitude 0.
 
 ## Other rules
 - A longitude may be any finite number. It's stored above -180 and up to 180.

@@ -55,6 +55,10 @@ A comparison is made in the system of the observer, origin or start. Within one 
 
 A `Shift` has a `translation`, `rotation_arcseconds` and `scale_ppm`, all zero by default. Rotations have the "position vector" signs, so negate any that are published as "coordinate frame".
 
+When a conversion works out a latitude and longitude, a point counts as on the polar axis if it's within 1e-14 of the radius from it, or of its distance from the center if that's greater. On the Earth's surface, that's 64 nanometers. It gets longitude 0 and a latitude of exactly 90, or -90 south of the equator's plane. So up to a flattening of 0.9, a pole comes back as a pole from a system that's placed nearby or a frame on the surface. A frame as far away as the Moon can still lose it, and so can a shift of almost exactly the tolerance (NOTES.md). Centered and local coordinates are never adjusted, and nor is a latitude and longitude that you give for a point near the axis.
+
+The azimuth of a point straight overhead or underfoot means nothing, since rounding decides it.
+
 Each call searches for its chain anew. A direct shift, or two through a hub such as WGS 84, takes no longer in a large registry. A longer chain can take time for every registered shift, so to move millions of points along one, register just its shifts.
 
 | Failure | When |
@@ -77,10 +81,11 @@ Expect `NotSettled` from `geodesic_to` for points that are nearly opposite, wher
 **Iterations**
 - `to_geographic`, a Geographic's `in_system` and `geodesic_to` fail with `NotSettled` exactly when one of their iterations doesn't settle. Each iteration gets the limit that you passed, and is never tried again.
 - An iteration takes no more steps than its limit, and only gives up once it has taken them all and none has settled. Settled means that the value is finite, and that another step would move it by at most 1 part in 10^13.
-- A geodesic is only returned after its iteration has settled. So is a latitude, except on the polar axis or in the equator's plane, where it has a formula. The steps themselves, and the arithmetic that turns a settled value into an answer, are only tested.
+- A geodesic is only returned after its iteration has settled. So is a latitude, except within the polar axis's tolerance or in the equator's plane, where it has a formula. The steps themselves, and the arithmetic that turns a settled value into an answer, are only tested.
 
 **Results**
 - A position at latitude 90 or -90 has longitude 0, and so does one that's converted from x = y = 0.
+- Centered coordinates within the axis's tolerance convert to longitude 0 and latitude 90, or -90 if z is negative. That points farther out keep their longitude is only tested.
 - Each result carries the system that it was asked for in.
 
 ## What's checked on every call
@@ -92,6 +97,7 @@ The prover can't follow trigonometry, so these hold because the code tests its o
 All of the trigonometry, and so the accuracy of every number:
 - Conversions, shifts and distances match worked examples from the Ordnance Survey, the EPSG and Geoscience Australia.
 - Round trips on the Earth return to within 20 nanometers near the surface. Those through centered and local coordinates are also tried on flattenings up to 0.99. Flatter globes lose digits, as NOTES.md explains.
+- A pole comes back as a pole from nearby systems and from frames on the surface, on flattenings up to 0.9.
 - A view's range, elevation and azimuth lead back to its point.
 - Distances on the Earth agree with Vincenty's series to 0.1 mm. On flatter globes, they and their bearings agree with a simulated bead that slides over the surface, and no sampled detour is shorter. On a globe as flat as a coin, they agree with straight lines across its faces and over its rim.
 - Ordinary input gets an answer. No proof says which iterations settle, or that `Overflow` is kept for lengths near the largest float.

@@ -5,6 +5,9 @@ import ./angles { sin_cos }
 import ./iteration { Limit, NotSettled }
 import ./systems { Ellipsoid }
 
+// The fraction of a globe's size that's put down to rounding. On the Earth, it's 64 nanometers.
+const tolerance = 1e-14
+
 pub fn to_point(ellipsoid: Ellipsoid, latitude: F64, longitude: F64, height: F64) -> Vec3<F64> {
   (sin_latitude, cos_latitude) = sin_cos(latitude)
   (sin_longitude, cos_longitude) = sin_cos(longitude)
@@ -28,11 +31,11 @@ pub fn reduced_latitude(ellipsoid: Ellipsoid, latitude: F64) -> (F64, F64) {
 // that's `from_axis` away from the polar axis. If two are nearest, it's the northern one.
 pub fn latitude_and_height(ellipsoid: Ellipsoid, from_axis: F64, z: F64, limit: Limit) -> (F64, F64)
     fails NotSettled {
-  (sin_reduced, cos_reduced) = if from_axis == 0.0 {
-    (1.0, 0.0)
-  } else {
-    nearest_on_meridian(ellipsoid, from_axis, z.abs(), limit)
+  if is_on_axis(ellipsoid, from_axis, z) {
+    return (if z < 0.0 { -90.0 } else { 90.0 }, z.abs() - ellipsoid.polar_radius())
   }
+
+  (sin_reduced, cos_reduced) = nearest_on_meridian(ellipsoid, from_axis, z.abs(), limit)
 
   // The height is measured along the normal, so a small error in the latitude hardly changes it.
   outward = ellipsoid.axis_ratio() * cos_reduced
@@ -44,12 +47,19 @@ pub fn latitude_and_height(ellipsoid: Ellipsoid, from_axis: F64, z: F64, limit: 
   (if z < 0.0 { -latitude } else { latitude }, height)
 }
 
+// Rounding grows with the distance from the center. This close to the axis that's |z|, which unlike
+// a hypot can't overflow.
+fn is_on_axis(ellipsoid: Ellipsoid, from_axis: F64, z: F64) -> Bool {
+  from_axis <= tolerance * max(ellipsoid.radius, z.abs())
+}
+
 // Whether the point is on the axis, or is in the equator's plane to within 1 part in 10^307. Its
 // latitude then needs no iteration.
 pub spec fn has_formula(ellipsoid: Ellipsoid, from_axis: F64, z: F64) -> Bool {
   squashed = z.abs() * ellipsoid.axis_ratio()
   core = ellipsoid.radius * ellipsoid.eccentricity_squared()
-  from_axis == 0.0 or squashed / max(max(from_axis, squashed), core) < F64.smallest_normal()
+  from_axis <= 1e-14 * max(ellipsoid.radius, z.abs())
+    or squashed / max(max(from_axis, squashed), core) < F64.smallest_normal()
 }
 
 // Returns the sine and cosine of the nearest surface point's reduced latitude, for z >= 0.

@@ -105,7 +105,9 @@ fn centered(take system: System, point: Vec3<F64>) -> Centered {
   Centered { system, x: point.x, y: point.y, z: point.z }
 }
 
-// Finds the nearest point of the surface, in at most `limit` steps. The default is ample.
+// Finds the nearest point of the surface, in at most `limit` steps. The default is ample. A point
+// counts as on the polar axis within 1e-14 of the radius, or of its distance from the center if
+// that's greater.
 pub fn Centered.to_geographic(self, limit: Limit = default_limit) -> Geographic
     fails NotSettled | Overflow {
   claim if succeeds { identical(result.system, @system) }

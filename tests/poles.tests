@@ -93,6 +93,16 @@ test "a pole comes back from any system that's placed nearby" (
   }
 }
 
+// Here the tolerance and the round trip can't both hold, and NOTES.md asks the owner about it.
+test "a shift that's within only the other system's tolerance loses the pole" {
+  larger = System("larger", Ellipsoid(6378388.0, 1.0 / 297.0))
+  var registry = Registry()
+  registry.register(wgs84(), larger, Shift { translation: [0.0, 6.3782e-8, 0.0] })
+  there = Geographic(wgs84(), 90.0, 0.0).in_system(larger, registry)
+  expect (there.latitude, there.longitude) == (90.0, 0.0)
+  expect there.in_system(wgs84(), registry).longitude == -90.0
+}
+
 test "the axis ends at 1e-14 of the radius or of the distance, in any direction" (
   toward: Place,
   f: UpToNinety,
