@@ -55,6 +55,12 @@ pub proof fn geodesic_follows_the_chain(
   }
 }
 
+// However a position was made, its own numbers are accepted, and make it again.
+pub proof fn numbers_are_taken_back(position: Geographic) {
+  claim Geographic(position.system, position.latitude, position.longitude, position.height)
+    returns again and again == position
+}
+
 // A position comes back by the chain that it went out by, even if another is as short.
 pub proof fn way_back_is_the_reverse(shifts: Registry, from: System, to: System) {
   claim if shifts.chain(from, to) returns out and shifts.chain(to, from) returns back {

@@ -27,6 +27,32 @@ pub fn reduced_latitude(ellipsoid: Ellipsoid, latitude: F64) -> (F64, F64) {
   (squashed / length, cos / length)
 }
 
+// Returns the depth at which a latitude's normal meets the equator's plane. Any deeper, a point is
+// nearer to the other hemisphere's surface.
+pub fn greatest_depth(ellipsoid: Ellipsoid, latitude: F64) -> F64 {
+  (_, cos) = sin_cos(latitude)
+  ratio = ellipsoid.axis_ratio()
+
+  // This is sqrt(1 - e^2 sin^2), without the subtraction that would lose its digits on a flat globe.
+  root = (ratio * ratio + ellipsoid.eccentricity_squared() * cos * cos).sqrt()
+  ellipsoid.radius * (ratio * (ratio / root))
+}
+
+// Whether a height is past the greatest depth by more than rounding.
+pub fn is_too_deep(ellipsoid: Ellipsoid, latitude: F64, height: F64) -> Bool {
+  // The greatest depth is least at the equator, so ordinary heights need no trigonometry.
+  -height > ellipsoid.polar_radius() * ellipsoid.axis_ratio()
+    and -height - greatest_depth(ellipsoid, latitude) > tolerance * ellipsoid.radius
+}
+
+// Whether a height goes down its normal as far as the polar axis. That takes at least the radius,
+// and exactly that on a sphere or at the equator.
+pub fn reaches_axis(ellipsoid: Ellipsoid, latitude: F64, height: F64) -> Bool {
+  if -height < ellipsoid.radius { return false }
+  (sin, _) = sin_cos(latitude)
+  -height >= ellipsoid.radius / (1.0 - ellipsoid.eccentricity_squared() * sin * sin).sqrt()
+}
+
 // Returns the latitude of the nearest point of the surface, and the height above it, for a point
 // that's `from_axis` away from the polar axis. If two are nearest, it's the northern one.
 pub fn latitude_and_height(ellipsoid: Ellipsoid, from_axis: F64, z: F64, limit: Limit) -> (F64, F64)

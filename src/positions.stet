@@ -20,6 +20,8 @@ pub type Geographic {
 } where -180.0 < longitude <= 180.0
   claim -90.0 <= @latitude <= 90.0 and @height.is_finite()
   claim if @latitude == 90.0 or @latitude == -90.0 { @longitude == 0.0 }
+  claim not geocentric.is_too_deep(@system.ellipsoid, @latitude, @height)
+  claim if geocentric.reaches_axis(@system.ellipsoid, @latitude, @height) { @longitude == 0.0 }
 
 // Coordinates from the planet's center. x points to latitude 0 and longitude 0, y to longitude 90,
 // and z to the north pole.

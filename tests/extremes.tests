@@ -8,7 +8,7 @@ const radii = [5e-324, 1e-300, 1.0, 6378137.0, 1e300, F64.max_value()]
 const flattenings = [0.0, 5e-324, 1e-17, 0.003, 0.9, 1.0 - F64.epsilon() / 2.0]
 const lengths = [0.0, -5e-324, 1e-300, -1.0, 6378137.0, 1e300, F64.min_value()]
 
-test "centered coordinates of any size settle, or overflow" {
+test "centered coordinates of any size settle on numbers that are taken back, or overflow" {
   system = System("odd", Ellipsoid(each(radii), each(flattenings)))
   for x in lengths {
     for y in lengths {
@@ -19,6 +19,7 @@ test "centered coordinates of any size settle, or overflow" {
         }
 
         expect found.system == system
+        expect Geographic(system, found.latitude, found.longitude, found.height) == found
       }
     }
   }
