@@ -15,10 +15,10 @@
   own tolerance: 63.781 nm on WGS 84, and 63.784 on ED50. A shift of 63.782 nm sideways puts
   WGS 84's pole on ED50's axis, and from there it's too far out to come back as a pole. The
   tolerance is kept as it was given, so rule 8 fails for a shift that's between the two.
-- **Should a depth that goes past the axis or the equator's plane be refused?** Here it's kept as
-  given. One that just reaches the axis keeps its longitude, in spite of rule 4. One that goes further
-  has another nearest surface point, which `geodesic_to` measures to if it has to change systems. On
-  the Earth, that takes a depth of over 6,300 km.
+- **Should a position at exactly the greatest depth keep its hemisphere when it changes systems?**
+  It's accepted, but it's in the equator's plane, where the northern and southern surface points
+  tie. So a conversion may give it the opposite latitude, and `geodesic_to` then measures to that
+  surface point. Here that's left, and README.md says so.
 - **Should an extremely flat globe be refused?** Here it isn't, though a latitude in degrees is too
   coarse for rule 6 on its faces. Converting to one can move a point by 3e-16 / (1 - flattening) of
   the radius. That's 3e-14 at 0.99, but most of the radius at the flattest that's allowed.
@@ -30,12 +30,16 @@
 3. I'm never handed the last guess of an iteration that didn't settle within its limit.
 4. A point on the polar axis has longitude zero. When a conversion works out a latitude, that takes
    in any point within 1e-14 of the radius, or of its distance from the center if that's greater.
-   It gets latitude 90, or -90 south of the equator's plane.
+   It gets latitude 90, or -90 south of the equator's plane. A depth that I give gets longitude 0
+   only if it reaches the axis.
 5. Every result says which reference system it's in, and none holds a NaN or an infinity.
 6. Converting a position to another form or system, and back, leaves it where it was.
 7. A surface distance is that of the shortest way, however flat my globe is.
 8. Up to flattening 0.9, a pole that I take to a system placed nearby, or to a local frame on the
    surface, comes back with longitude 0.
+9. No position is deeper than the greatest depth at its latitude, beyond 1e-14 of the radius.
+10. Any latitude, longitude and height that the package gives me are accepted when I give them back,
+    and make an equal position.
 
 ## Other rules
 - A longitude may be any finite number. It's stored above -180 and up to 180.

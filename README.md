@@ -57,6 +57,8 @@ A `Shift` has a `translation`, `rotation_arcseconds` and `scale_ppm`, all zero b
 
 When a conversion works out a latitude and longitude, a point counts as on the polar axis if it's within 1e-14 of the radius from it, or of its distance from the center if that's greater. On the Earth's surface, that's 64 nanometers. It gets longitude 0 and a latitude of exactly 90, or -90 south of the equator's plane. So up to a flattening of 0.9, a pole comes back as a pole from a system that's placed nearby or a frame on the surface. A frame as far away as the Moon can still lose it, and so can a shift of almost exactly the tolerance (NOTES.md). Centered and local coordinates are never adjusted, and nor is a latitude and longitude that you give for a point near the axis.
 
+The greatest depth at a latitude is where its normal meets the equator's plane: radius × (1 - e²) / √(1 - e² sin² latitude), where e² is the eccentricity squared. On the Earth, that's over 6,335 km. A height that's deeper by more than 1e-14 of the radius fails with `Invalid.depth`, and one that's accepted and reaches the axis, as at a sphere's center, gets longitude 0. Centered and local coordinates may be anywhere inside the globe. Right at the greatest depth, a northern and a southern surface point are equally near, so a conversion may give either latitude, and a geodesic from another system may end at either.
+
 The azimuth of a point straight overhead or underfoot means nothing, since rounding decides it.
 
 Each call searches for its chain anew. A direct shift, or two through a hub such as WGS 84, takes no longer in a large registry. A longer chain can take time for every registered shift, so to move millions of points along one, register just its shifts.
@@ -65,7 +67,7 @@ Each call searches for its chain anew. A direct shift, or two through a hub such
 |-|-|
 | `NotConnected` | No chain of registered shifts connects the two systems. |
 | `NotSettled` | An iteration didn't settle within its limit. That's 1,000 steps, unless you pass `limit:` to `geodesic_to`, `to_geographic` or a Geographic's `in_system`. |
-| `Invalid` | An argument is out of range, or isn't finite. But a `limit` below 1 panics, so check one from outside with `Limit.of(n)`. |
+| `Invalid` | An argument is out of range or isn't finite, or a height is too deep. But a `limit` below 1 panics, so check one from outside with `Limit.of(n)`. |
 | `Conflict` | A shift has the same system at both ends, its pair already has one, or a name is registered with another ellipsoid. |
 | `Overflow` | A length is too large for a 64-bit float. |
 
@@ -86,6 +88,8 @@ Expect `NotSettled` from `geodesic_to` for points that are nearly opposite, wher
 **Results**
 - A position at latitude 90 or -90 has longitude 0, and so does one that's converted from x = y = 0.
 - Centered coordinates within the axis's tolerance convert to longitude 0 and latitude 90, or -90 if z is negative. That points farther out keep their longitude is only tested.
+- No position is too deep, and one whose depth reaches the axis has longitude 0. A finite height is only refused if it's too deep. The formulas that say which heights those are, with their tolerance, are only tested.
+- Any position's own latitude, longitude and height are accepted, and make an equal position.
 - Each result carries the system that it was asked for in.
 
 ## What's checked on every call
@@ -98,6 +102,7 @@ All of the trigonometry, and so the accuracy of every number:
 - Conversions, shifts and distances match worked examples from the Ordnance Survey, the EPSG and Geoscience Australia.
 - Round trips on the Earth return to within 20 nanometers near the surface. Those through centered and local coordinates are also tried on flattenings up to 0.99. Flatter globes lose digits, as NOTES.md explains.
 - A pole comes back as a pole from nearby systems and from frames on the surface, on flattenings up to 0.9.
+- A depth that's accepted is the distance to the nearest point of the surface.
 - A view's range, elevation and azimuth lead back to its point.
 - Distances on the Earth agree with Vincenty's series to 0.1 mm. On flatter globes, they and their bearings agree with a simulated bead that slides over the surface, and no sampled detour is shorter. On a globe as flat as a coin, they agree with straight lines across its faces and over its rim.
 - Ordinary input gets an answer. No proof says which iterations settle, or that `Overflow` is kept for lengths near the largest float.

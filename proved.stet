@@ -57,8 +57,9 @@ pub proof fn geodesic_follows_the_chain(
 
 // However a position was made, its own numbers are accepted, and make it again.
 pub proof fn numbers_are_taken_back(position: Geographic) {
-  claim Geographic(position.system, position.latitude, position.longitude, position.height)
-    returns again and again == position
+  claim Geographic(
+    position.system, position.latitude, position.longitude, position.height,
+  ) returns again and again == position
 }
 
 // A position comes back by the chain that it went out by, even if another is as short.

@@ -20,6 +20,7 @@ pub fn sin_cos(degrees: F64) -> (F64, F64) {
 
 // Returns the same direction as an angle above -180 and up to 180. Nothing is rounded.
 pub fn wrap_longitude(degrees: F64) -> F64 {
+  if -180.0 < degrees <= 180.0 { return degrees }
   rest = degrees % 360.0
   if rest > 180.0 { rest - 360.0 } else if rest <= -180.0 { rest + 360.0 } else { rest }
 }

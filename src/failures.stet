@@ -9,6 +9,7 @@ pub table Invalid | rule: Str {
   height          | "a height must be finite"
   coordinate      | "a coordinate must be finite"
   shift           | "a shift must be finite, with a scale above -1,000,000 ppm"
+  depth           | "a height is too deep if it goes past the equator's plane"
 }
 
 pub Invalid is Shown {

@@ -29,11 +29,12 @@ pub fn reduced_latitude(ellipsoid: Ellipsoid, latitude: F64) -> (F64, F64) {
 
 // Returns the depth at which a latitude's normal meets the equator's plane. Any deeper, a point is
 // nearer to the other hemisphere's surface.
-pub fn greatest_depth(ellipsoid: Ellipsoid, latitude: F64) -> F64 {
+fn greatest_depth(ellipsoid: Ellipsoid, latitude: F64) -> F64 {
   (_, cos) = sin_cos(latitude)
   ratio = ellipsoid.axis_ratio()
 
-  // This is sqrt(1 - e^2 sin^2), without the subtraction that would lose its digits on a flat globe.
+  // This is sqrt(1 - e^2 sin^2), without the subtraction that would lose its digits on a flat
+  // globe.
   root = (ratio * ratio + ellipsoid.eccentricity_squared() * cos * cos).sqrt()
   ellipsoid.radius * (ratio * (ratio / root))
 }
@@ -43,6 +44,19 @@ pub fn is_too_deep(ellipsoid: Ellipsoid, latitude: F64, height: F64) -> Bool {
   // The greatest depth is least at the equator, so ordinary heights need no trigonometry.
   -height > ellipsoid.polar_radius() * ellipsoid.axis_ratio()
     and -height - greatest_depth(ellipsoid, latitude) > tolerance * ellipsoid.radius
+}
+
+// Corrects a height that was measured from the nearest surface point. The true one never crosses
+// the equator's plane, but if the radius is below about 1e-309, floats are coarser than the
+// tolerance and rounding can take it too deep.
+pub fn without_overshoot(ellipsoid: Ellipsoid, latitude: F64, height: F64) -> F64 {
+  claim not is_too_deep(ellipsoid, latitude, result)
+
+  if is_too_deep(ellipsoid, latitude, height) {
+    -greatest_depth(ellipsoid, latitude)
+  } else {
+    height
+  }
 }
 
 // Whether a height goes down its normal as far as the polar axis. That takes at least the radius,

@@ -36,28 +36,36 @@ pub type Centered {
 pub Geographic is Equal
 pub Centered is Equal
 
-// Any finite longitude is accepted. It's stored as an angle above -180 and up to 180, or as 0 at a
-// pole.
+// Any finite longitude is accepted. It's stored as an angle above -180 and up to 180, or as 0 on
+// the polar axis. A height may go down as far as the equator's plane.
 pub fn Geographic.new(
   take system: System,
   latitude: F64,
   longitude: F64,
   height: F64 = 0.0,
 ) -> Geographic fails Invalid {
-  claim succeeds == (-90.0 <= latitude <= 90.0 and longitude.is_finite() and height.is_finite())
+  claim succeeds
+    == (-90.0 <= latitude <= 90.0
+      and longitude.is_finite()
+      and height.is_finite()
+      and not geocentric.is_too_deep((old system).ellipsoid, latitude, height))
+
   claim if succeeds { identical(result.system, old system) }
   claim if succeeds { result.latitude == latitude and result.height == height }
 
   if not (-90.0 <= latitude <= 90.0) { fail Invalid.latitude }
   if not longitude.is_finite() { fail Invalid.longitude }
   if not height.is_finite() { fail Invalid.height }
+  if geocentric.is_too_deep(system.ellipsoid, latitude, height) { fail Invalid.depth }
   geographic(system, latitude, longitude, height)
 }
 
 fn geographic(take system: System, latitude: F64, longitude: F64, height: F64) -> Geographic {
   require -90.0 <= latitude <= 90.0, height.is_finite()
+  proved require not geocentric.is_too_deep(system.ellipsoid, latitude, height)
 
-  meridian = if latitude.abs() == 90.0 { 0.0 } else { angles.wrap_longitude(longitude) }
+  is_on_axis = latitude.abs() == 90.0 or geocentric.reaches_axis(system.ellipsoid, latitude, height)
+  meridian = if is_on_axis { 0.0 } else { angles.wrap_longitude(longitude) }
   Geographic { system, latitude, longitude: meridian, height }
 }
 
@@ -135,7 +143,8 @@ pub fn Centered.to_geographic(self, limit: Limit = default_limit) -> Geographic
 
   from_axis = @x.hypot(@y)
   if not from_axis.is_finite() { fail Overflow {} }
-  (latitude, height) = geocentric.latitude_and_height(@system.ellipsoid, from_axis, @z, limit)
+  (latitude, measured) = geocentric.latitude_and_height(@system.ellipsoid, from_axis, @z, limit)
+  height = geocentric.without_overshoot(@system.ellipsoid, latitude, measured)
   if not height.is_finite() { fail Overflow {} }
 
   // On the axis, atan2 would go by the signs of the zeros.

@@ -25,12 +25,13 @@ test "on the Earth, a depth short of the equator's plane is kept as given" {
 test "on the Earth, a depth past the equator's plane is refused" {
   (latitude, height) =
     each((0.0, -6335440.0), (45.0, -6346069.0), (-45.0, -6346069.0), (0.0, -6378137.0))
-  expect Geographic(wgs84(), latitude, 50.0, height) fails Invalid
+  expect Geographic(wgs84(), latitude, 50.0, height) fails Invalid.depth
+  expect "{Invalid.depth}" == "a height is too deep if it goes past the equator's plane"
 }
 
 test "on a flat globe, a depth is refused or is beneath the same point in a twin system" {
   system = System("flat", Ellipsoid(1000.0, 0.5))
-  expect Geographic(system, 60.0, 0.0, each(-600.0, -378.0)) fails Invalid
+  expect Geographic(system, 60.0, 0.0, each(-600.0, -378.0)) fails Invalid.depth
 
   (twin, registry) = twin_of(system)
   target = Geographic(each(system, twin), 60.0, 0.0, -377.0)
@@ -42,7 +43,7 @@ test "a sphere's center gets longitude 0, and nothing is deeper" {
   center = Geographic(sphere, 20.0, 50.0, -1000.0)
   expect (center.latitude, center.longitude, center.height) == (20.0, 0.0, -1000.0)
   expect Geographic(sphere, 20.0, 50.0, -999.0).longitude == 50.0
-  expect Geographic(sphere, 20.0, 50.0, -1001.0) fails Invalid
+  expect Geographic(sphere, 20.0, 50.0, -1001.0) fails Invalid.depth
 }
 
 test "points of the equator's plane near the center convert to the greatest depth" {
@@ -57,7 +58,7 @@ test "points of the equator's plane near the center convert to the greatest dept
 test "a depth that's accepted is the distance to the nearest surface" (place: Place, f: Percent) {
   system = globe(F64(f) / 100.0)
   for hundredths in 0..=250 {
-    deep = place.on(system, -F64(hundredths) / 100.0) catch Invalid(_) { continue }
+    deep = place.on(system, -F64(hundredths) / 100.0) catch Invalid(:depth) { break }
     expect deep.to_centered().to_geographic().height.is_near(deep.height, 1e-14)
   }
 }
@@ -76,7 +77,7 @@ test "depths end 1e-14 of the radius past the equator's plane" (place: Place, f:
       depth = depth_of_plane(system.ellipsoid, F64(place.latitude) / 10.0)
       expect place.on(system, -depth).to_centered().z.is_near(0.0, 1e-15 * radius)
       expect is_taken_back(place.on(system, -depth - 0.9e-14 * radius))
-      expect place.on(system, -depth - 1.1e-14 * radius) fails Invalid
+      expect place.on(system, -depth - 1.1e-14 * radius) fails Invalid.depth
     }
   }
 }

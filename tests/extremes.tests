@@ -1,7 +1,7 @@
 // Gives every call numbers of any size. It may report a failure, but mustn't panic or hang.
 
 import ellipsoid {
-  Centered, Ellipsoid, Geographic, Local, NotSettled, Overflow, Registry, Shift, System,
+  Centered, Ellipsoid, Geographic, Invalid, Local, NotSettled, Overflow, Registry, Shift, System,
 }
 
 const radii = [5e-324, 1e-300, 1.0, 6378137.0, 1e300, F64.max_value()]
@@ -71,7 +71,12 @@ test "comparisons give angles in range, for any floats" (numbers: [F64; 8]) {
 
       // Numbers that aren't finite are refused here.
       registry.register(a, b, shift) catch _ { return }
-      from = Geographic(a, numbers[3] % 90.0, numbers[4], numbers[5]) catch _ { return }
+      from = Geographic(a, numbers[3] % 90.0, numbers[4], numbers[5]) catch Invalid(why) {
+        // A depth that's too great for this globe may suit the next.
+        if why == :depth { continue }
+        return
+      }
+
       for system in [a, b] {
         to = Geographic(system, numbers[6] % 90.0, numbers[7]) catch _ { return }
         view = from.look_at(to, registry) catch Overflow(_) { continue }

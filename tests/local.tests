@@ -26,7 +26,10 @@ test "a position comes back from a frame at any height, on any globe" (
   system = globe(F64(f) / 100.0)
   for height in [-0.9, 0.0, 0.01, 5000.0] {
     point = to.on(system, 0.5)
-    local = point.to_local(from.on(system, height))
+
+    // A depth is a fraction of the equator's greatest, so that every latitude allows it.
+    scale = if height < 0.0 { system.ellipsoid.axis_ratio().powi(2) } else { 1.0 }
+    local = point.to_local(from.on(system, height * scale))
     error = 1e-14 * (2.0 + height)
     expect gap(local.to_centered(), point.to_centered()) < error
     expect gap(local.to_geographic().to_centered(), point.to_centered()) < 10.0 * error
