@@ -1,16 +1,6 @@
 # Notes
 
 ## Open questions
-- **Does "Vincenty" mean his series, or his iteration?** The series are only accurate on a nearly
-  round globe, and the spec says "any flattened globe". So the package runs his iteration, and
-  works out the integrals that his series stand for.
-- **Should nearly opposite points get a distance some other way?** Here they don't: the spec asks
-  for Vincenty and a report. On very flat globes, that turns away many pairs (README.md).
-- **What is a shift?** The spec doesn't say. Here it is a translation, a rotation and a change of
-  scale of the centered coordinates (a Helmert transformation), and it works in both directions.
-- **Should a rotation use the small-angle matrix that published shifts assume?** Here it's one true
-  rotation, about the axis that the three angles form. On the Earth, the two differ by up to 2 mm at
-  5 arcseconds, 3 cm at 20 and 27 cm at 60.
 - **Which gives way when a shift moves a pole by just the axis's tolerance?** Each system has its
   own tolerance: 63.781 nm on WGS 84, and 63.784 on ED50. A shift of 63.782 nm sideways puts
   WGS 84's pole on ED50's axis, and from there it's too far out to come back as a pole. The
@@ -19,9 +9,6 @@
   It's accepted, but it's in the equator's plane, where the northern and southern surface points
   tie. So a conversion may give it the opposite latitude, and `geodesic_to` then measures to that
   surface point. Here that's left, and README.md says so.
-- **Should an extremely flat globe be refused?** Here it isn't, though a latitude in degrees is too
-  coarse for rule 6 on its faces. Converting to one can move a point by 3e-16 / (1 - flattening) of
-  the radius. That's 3e-14 at 0.99, but most of the radius at the flattest that's allowed.
 
 ## Rules that must always hold
 1. Two positions in different reference systems are never compared, unless shifts that I
@@ -33,7 +20,9 @@
    It gets latitude 90, or -90 south of the equator's plane. A depth that I give gets longitude 0
    only if it reaches the axis.
 5. Every result says which reference system it's in, and none holds a NaN or an infinity.
-6. Converting a position to another form or system, and back, leaves it where it was.
+6. Converting a position to another form or system, and back, leaves it where it was, to within
+   rounding and two limits. Working out a latitude can move a point onto the axis from within rule
+   4's tolerance, and can move any point by about 3e-16 / (1 - flattening) of the radius.
 7. A surface distance is that of the shortest way, however flat my globe is.
 8. Up to flattening 0.9, a pole that I take to a system placed nearby, or to a local frame on the
    surface, comes back with longitude 0.

@@ -53,7 +53,9 @@ Angles are in degrees, and lengths are in the unit of the radius. Bearings and a
 
 A comparison is made in the system of the observer, origin or start. Within one system, you can leave out its `shifts`.
 
-A `Shift` has a `translation`, `rotation_arcseconds` and `scale_ppm`, all zero by default. Rotations have the "position vector" signs, so negate any that are published as "coordinate frame".
+A `Shift` is a seven-parameter Helmert transformation of the centered coordinates, and works both ways. It has a `translation`, `rotation_arcseconds` and `scale_ppm`, all zero by default. Rotations have the "position vector" signs, so negate any that are published as "coordinate frame". The three angles make one true rotation, about the axis that they form, where published shifts assume a small-angle matrix. On the Earth, the two differ by up to 2 mm for a turn of 5 arcseconds, 3 cm for 20 and 27 cm for 60.
+
+Each call searches for its chain anew. A direct shift, or two through a hub such as WGS 84, takes no longer in a large registry. A longer chain can take time for every registered shift, so to move millions of points along one, register just its shifts.
 
 When a conversion works out a latitude and longitude, a point counts as on the polar axis if it's within 1e-14 of the radius from it, or of its distance from the center if that's greater. On the Earth's surface, that's 64 nanometers. It gets longitude 0 and a latitude of exactly 90, or -90 south of the equator's plane. So up to a flattening of 0.9, a pole comes back as a pole from a system that's placed nearby or a frame on the surface. A frame as far away as the Moon can still lose it, and so can a shift of almost exactly the tolerance (NOTES.md). Centered and local coordinates are never adjusted, and nor is a latitude and longitude that you give for a point near the axis.
 
@@ -61,7 +63,7 @@ The greatest depth at a latitude is where its normal meets the equator's plane: 
 
 The azimuth of a point straight overhead or underfoot means nothing, since rounding decides it.
 
-Each call searches for its chain anew. A direct shift, or two through a hub such as WGS 84, takes no longer in a large registry. A longer chain can take time for every registered shift, so to move millions of points along one, register just its shifts.
+A position that goes to another form or system and back is where it was, to within rounding and two limits. Working out a latitude can move a point onto the axis from within its tolerance. It can also move any point by about 3e-16 / (1 - flattening) of the radius, because the flattening has no cap, and a latitude in degrees is too coarse for the faces of an extremely flat globe. That's 3e-14 at a flattening of 0.99, 3e-9 at 1 - 1e-7, and most of the radius at the flattest.
 
 | Failure | When |
 |-|-|
@@ -71,7 +73,9 @@ Each call searches for its chain anew. A direct shift, or two through a hub such
 | `Conflict` | A shift has the same system at both ends, its pair already has one, or a name is registered with another ellipsoid. |
 | `Overflow` | A length is too large for a 64-bit float. |
 
-Expect `NotSettled` from `geodesic_to` for points that are nearly opposite, where Vincenty's iteration doesn't converge. On the Earth, that's within about a degree of the antipode. The region grows with the flattening: it took in under 1% of sampled pairs at 0.1 (about Saturn's), 16% at 0.5 and 60% at 0.9. Above about 0.97, even two neighbors on the equator need a higher limit. Distances that do settle stay accurate on such globes, because the package integrates numerically where Vincenty used series.
+"Vincenty" here means his iteration. His series are only accurate on a nearly round globe, so the package works out the integrals that they stand for, which are accurate on any.
+
+Expect `NotSettled` from `geodesic_to` for points that are nearly opposite, where that iteration doesn't converge. There's no fallback to another method. On the Earth, that's within about a degree of the antipode. The region grows with the flattening: it took in under 1% of sampled pairs at 0.1 (about Saturn's), 16% at 0.5 and 60% at 0.9. Above about 0.97, even two neighbors on the equator need a higher limit. Distances that do settle stay accurate on such globes.
 
 ## What's proved
 **Systems and shifts**
@@ -100,7 +104,7 @@ The prover can't follow trigonometry, so these hold because the code tests its o
 ## What's only tested
 All of the trigonometry, and so the accuracy of every number:
 - Conversions, shifts and distances match worked examples from the Ordnance Survey, the EPSG and Geoscience Australia.
-- Round trips on the Earth return to within 20 nanometers near the surface. Those through centered and local coordinates are also tried on flattenings up to 0.99. Flatter globes lose digits, as NOTES.md explains.
+- Round trips on the Earth return to within 20 nanometers near the surface, except that a point within the axis's tolerance moves onto it. Those through centered and local coordinates are also tried on flattenings up to 0.99. Flatter globes lose digits, as described above.
 - A pole comes back as a pole from nearby systems and from frames on the surface, on flattenings up to 0.9.
 - A depth that's accepted is the distance to the nearest point of the surface.
 - A view's range, elevation and azimuth lead back to its point.
