@@ -100,6 +100,7 @@ Expect `NotSettled` from `geodesic_to` for points that are nearly opposite, wher
 The prover can't follow trigonometry, so these hold because the code tests its own answer. What's proved is that no result gets past the test.
 - Coordinates, heights, ranges and distances are finite. If one isn't, the call fails with `Overflow`.
 - Latitudes, longitudes, elevations, azimuths and bearings are in their ranges, and so aren't NaN. If a computed one weren't, the call would panic. No input is known to cause that.
+- A height that a conversion works out isn't too deep. If rounding takes it there, it becomes the greatest depth. That's only known to happen if the radius is below about 1e-309.
 
 ## What's only tested
 All of the trigonometry, and so the accuracy of every number:
