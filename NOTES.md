@@ -1,14 +1,7 @@
 # Notes
 
 ## Open questions
-- **Which gives way when a shift moves a pole by just the axis's tolerance?** Each system has its
-  own tolerance: 63.781 nm on WGS 84, and 63.784 on ED50. A shift of 63.782 nm sideways puts
-  WGS 84's pole on ED50's axis, and from there it's too far out to come back as a pole. The
-  tolerance is kept as it was given, so rule 8 fails for a shift that's between the two.
-- **Should a position at exactly the greatest depth keep its hemisphere when it changes systems?**
-  It's accepted, but it's in the equator's plane, where the northern and southern surface points
-  tie. So a conversion may give it the opposite latitude, and `geodesic_to` then measures to that
-  surface point. Here that's left, and README.md says so.
+None.
 
 ## Rules that must always hold
 1. Two positions in different reference systems are never compared, unless shifts that I
@@ -18,30 +11,46 @@
 4. A point on the polar axis has longitude zero. When a conversion works out a latitude, that takes
    in any point within 1e-14 of the radius, or of its distance from the center if that's greater.
    It gets latitude 90, or -90 south of the equator's plane. A depth that I give gets longitude 0
-   only if it reaches the axis.
+   only if it reaches the axis. A waypoint that's worked out within the tolerance is a pole too.
 5. Every result says which reference system it's in, and none holds a NaN or an infinity.
 6. Converting a position to another form or system, and back, leaves it where it was, to within
    rounding and two limits. Working out a latitude can move a point onto the axis from within rule
    4's tolerance, and can move any point by about 3e-16 / (1 - flattening) of the radius.
 7. A surface distance is that of the shortest way, however flat my globe is.
 8. Up to flattening 0.9, a pole that I take to a system placed nearby, or to a local frame on the
-   surface, comes back with longitude 0.
+   surface, comes back with longitude 0. But the axis's tolerance wins over a shift of almost exactly
+   its size: one that's within only the other system's tolerance loses the pole.
 9. No position is deeper than the greatest depth at its latitude, beyond 1e-14 of the radius.
 10. Any latitude, longitude and height that the package gives me are accepted when I give them back,
     and make an equal position.
+11. Up to flattening 0.9, every connected pair has a route at the default limit, unless a length
+    overflows, and no way is shorter by more than 1e-11 of the radius.
+12. Up to flattening 0.9, if I set out from any waypoint of a route, on its bearing, for the distance
+    that's left, I arrive within 1e-11 of the radius of the route's end.
+13. A route's length divided by its number of legs is never more than my spacing.
 
 ## Other rules
 - A longitude may be any finite number. It's stored above -180 and up to 180.
 - A latitude of exactly 90 or -90 drops its longitude, so frames and bearings at a pole are as on
-  longitude 0.
+  longitude 0, both leaving and arriving.
 - A point inside the globe gets the latitude of the nearest surface point, and the northern one if
   two tie. The center is at latitude 90.
 - If chains tie, the search starts from the end whose name sorts first, tries shifts in the order
   that they were registered, and takes the first chain that it finds.
 - A system is connected to itself, even if it was never registered.
 - A registered shift can't be replaced or removed. Build another registry.
-- A point seen from itself has elevation 0 and azimuth 0, and its geodesic has bearings of 0.
-- Exactly opposite points do get a distance. Their geodesic goes over the north pole, or from a pole
-  along longitude 0. They have to be opposite as floats, which 76.035 and 256.035 aren't.
-- The `limit` of `geodesic_to` applies to each of its iterations: the target's latitude, if it has to
-  change systems, and then the geodesic. `NotSettled` says which one it was.
+- A point seen from itself has elevation 0 and azimuth 0, and its geodesic and its route have
+  bearings of 0.
+- Exactly opposite points do get a distance. Their geodesic and their route go over the north pole,
+  or from a pole along longitude 0. They have to be opposite as floats, which 76.035 and 256.035
+  aren't.
+- The `limit` of `geodesic_to` or `route_to` applies to each of its iterations: the target's
+  latitude, if it has to change systems, and then the geodesic. That of `waypoints` applies to each
+  waypoint. `NotSettled` says which one it was.
+- A target in another system is shifted at its own height, and then counts as the surface point
+  beneath it.
+- A route's length is 0 only from a point to itself. If it would round to 0 between two others, it's
+  the smallest float above 0, so that each end has a distance of its own.
+- A leg's length is the route's divided by the number of legs, as floats divide. So a spacing of
+  `length / 7.0` gives 7 legs, whichever way that was rounded.
+- If both the bearing and the distance are `Invalid`, the bearing is the one that's reported.

@@ -57,7 +57,7 @@ A `Shift` is a seven-parameter Helmert transformation of the centered coordinate
 
 Each call searches for its chain anew. A direct shift, or two through a hub such as WGS 84, takes no longer in a large registry. A longer chain can take time for every registered shift, so to move millions of points along one, register just its shifts.
 
-When a conversion works out a latitude and longitude, a point counts as on the polar axis if it's within 1e-14 of the radius from it, or of its distance from the center if that's greater. On the Earth's surface, that's 64 nanometers. It gets longitude 0 and a latitude of exactly 90, or -90 south of the equator's plane. So up to a flattening of 0.9, a pole comes back as a pole from a system that's placed nearby or a frame on the surface. A frame as far away as the Moon can still lose it, and so can a shift of almost exactly the tolerance (NOTES.md). Centered and local coordinates are never adjusted, and nor is a latitude and longitude that you give for a point near the axis.
+When a conversion works out a latitude and longitude, a point counts as on the polar axis if it's within 1e-14 of the radius from it, or of its distance from the center if that's greater. On the Earth's surface, that's 64 nanometers. It gets longitude 0 and a latitude of exactly 90, or -90 south of the equator's plane. So up to a flattening of 0.9, a pole comes back as a pole from a system that's placed nearby or a frame on the surface. A frame as far away as the Moon can still lose it, and so can a shift of almost exactly the tolerance, if it's within only the other system's. Centered and local coordinates are never adjusted, and nor is a latitude and longitude that you give for a point near the axis.
 
 The greatest depth at a latitude is where its normal meets the equator's plane: radius × (1 - e²) / √(1 - e² sin² latitude), where e² is the eccentricity squared. On the Earth, that's over 6,335 km. A height that's deeper by more than 1e-14 of the radius fails with `Invalid.depth`, and one that's accepted and reaches the axis, as at a sphere's center, gets longitude 0. Centered and local coordinates may be anywhere inside the globe. Right at the greatest depth, a northern and a southern surface point are equally near, so a conversion may give either latitude, and a geodesic from another system may end at either.
 

@@ -93,7 +93,7 @@ test "a pole comes back from any system that's placed nearby" (
   }
 }
 
-// Here the tolerance and the round trip can't both hold, and NOTES.md asks the owner about it.
+// Here the tolerance and the round trip can't both hold, and the tolerance wins.
 test "a shift that's within only the other system's tolerance loses the pole" {
   larger = System("larger", Ellipsoid(6378388.0, 1.0 / 297.0))
   var registry = Registry()
