@@ -4,12 +4,13 @@ part geodesic, local
 
 import vectors { Vec3, vec3 }
 import ./angles
+import ./arcs { Solution }
 import ./failures { Invalid, Overflow }
 import ./geocentric { Axes }
 import ./iteration { Limit, NotSettled, default_limit }
 import ./registry { NotConnected, Registry, carry, moved_along }
 import ./systems { System }
-import ./vincenty { Solution }
+import ./vincenty
 
 // A latitude north and a longitude east, with a height above the ellipsoid along its normal.
 pub type Geographic {
