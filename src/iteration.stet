@@ -1,4 +1,4 @@
-// The one loop that every iteration runs in, so that none can return a guess that didn't settle.
+// The two loops that every iteration runs in, so that none can return a guess that didn't settle.
 
 // The most steps that an iteration may take.
 pub type Limit = Int where it >= 1
@@ -51,6 +51,47 @@ pub fn settle(goal: Goal, limit: Limit, start: F64, step: pure fn(F64) -> F64) -
     next = take_step(value, step)
     if value.is_finite() and (next - value).abs() <= tolerance * value.abs() { return value }
     value = next
+  }
+
+  fail NotSettled { goal, limit }
+}
+
+// A search aims for a miss this small, so that a way that leads to a pole ends within the axis's
+// tolerance. Rounding can put that out of reach, and then `tolerance` has to do.
+const close_miss = 1e-15
+
+// Finds where `miss` passes through zero, between two bounds that are above 0. `miss` is a relative
+// error, which is negative below that value and positive above it. The bounds close in on it, so
+// unlike `settle`, this can't swing or wander off.
+pub fn search(goal: Goal, limit: Limit, low: F64, high: F64, miss: pure fn(F64) -> F64) -> F64
+    fails NotSettled {
+  claim if succeeds { miss(result).abs() <= 1e-13 }
+  claim if fails NotSettled(report) { report.goal == goal and report.limit == limit }
+
+  // It never goes past the limit, and only gives up once every step that's allowed has missed.
+  claim take_step.calls.size <= limit
+  claim if fails { take_step.calls.size == limit }
+  claim if fails {
+    every take_step(_, _) returned missed { not (missed.abs() <= 1e-15) }
+  }
+
+  var below = low, above = high
+  var value = low, previous = low, previous_miss = 0.0, was_secant = false
+  for step in 0..limit {
+    missed = take_step(value, miss)
+    if missed < 0.0 { below = value } else { above = value }
+    is_cornered = above - below <= 4.0 * F64.epsilon() * above
+    if missed.abs() <= close_miss or (is_cornered and missed.abs() <= tolerance) { return value }
+
+    // The secant method is quick once the bounds are close. Until then, or if it stalls, their
+    // geometric mean is sure to make progress, even across hundreds of powers of ten.
+    secant = value - (value - previous) * (missed / (missed - previous_miss))
+    has_stalled = was_secant and missed.abs() > previous_miss.abs() / 2.0
+    was_secant = step > 0 and below < secant < above <= 2.0 * below and not has_stalled
+
+    previous = value
+    previous_miss = missed
+    value = if step == 0 { high } else if was_secant { secant } else { below.sqrt() * above.sqrt() }
   }
 
   fail NotSettled { goal, limit }
