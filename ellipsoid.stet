@@ -23,6 +23,9 @@ pub type Local = positions.Local
 pub type View = positions.View
 pub type Geodesic = positions.Geodesic
 
+// Following a way over the surface.
+pub type Waypoint = positions.Waypoint
+
 // The shifts that connect systems.
 pub type Shift = shifts.Shift
 pub type Registry = registry.Registry

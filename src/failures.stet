@@ -10,6 +10,8 @@ pub table Invalid | rule: Str {
   coordinate      | "a coordinate must be finite"
   shift           | "a shift must be finite, with a scale above -1,000,000 ppm"
   depth           | "a height is too deep if it goes past the equator's plane"
+  bearing         | "a bearing must be finite"
+  distance        | "a distance must be finite, and at most 1,000 radii either way"
 }
 
 pub Invalid is Shown {

@@ -6,7 +6,7 @@ import ./iteration { Limit, NotSettled }
 import ./systems { Ellipsoid }
 
 // The fraction of a globe's size that's put down to rounding. On the Earth, it's 64 nanometers.
-const tolerance = 1e-14
+pub const tolerance = 1e-14
 
 pub fn to_point(ellipsoid: Ellipsoid, latitude: F64, longitude: F64, height: F64) -> Vec3<F64> {
   (sin_latitude, cos_latitude) = sin_cos(latitude)

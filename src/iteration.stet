@@ -12,7 +12,7 @@ pub const default_limit = 1000
 const tolerance = 1e-13
 
 // What an iteration is looking for.
-pub type Goal = latitude | geodesic
+pub type Goal = latitude | geodesic | waypoint
 
 pub data NotSettled { goal: Goal, limit: Limit }
 
@@ -60,9 +60,9 @@ pub fn settle(goal: Goal, limit: Limit, start: F64, step: pure fn(F64) -> F64) -
 // tolerance. Rounding can put that out of reach, and then `tolerance` has to do.
 const close_miss = 1e-15
 
-// Finds where `miss` passes through zero, between two bounds that are above 0. `miss` is a relative
-// error, which is negative below that value and positive above it. The bounds close in on it, so
-// unlike `settle`, this can't swing or wander off.
+// Finds where `miss` passes through zero, between two bounds. `low` is above 0, unless it's the
+// answer. `miss` is a relative error, which is negative below the answer and positive above it. The
+// bounds close in on it, so unlike `settle`, this can't swing or wander off.
 pub fn search(goal: Goal, limit: Limit, low: F64, high: F64, miss: pure fn(F64) -> F64) -> F64
     fails NotSettled {
   claim if succeeds { miss(result).abs() <= 1e-13 }
@@ -96,6 +96,10 @@ pub fn search(goal: Goal, limit: Limit, low: F64, high: F64, miss: pure fn(F64) 
 
   fail NotSettled { goal, limit }
 }
+
+// How far `found` is above `wanted`, as a fraction of it. The smallest floats have too few digits
+// to match that closely, so below 1e-300 it's a fraction of that.
+pub fn relative_miss(found: F64, wanted: F64) -> F64 { (found - wanted) / max(wanted, 1e-300) }
 
 // A claim can't count the calls of a parameter, so they all go through here.
 fn take_step(value: F64, step: pure fn(F64) -> F64) -> F64 { step(value) }

@@ -1,15 +1,16 @@
 // The forms of a position, and the conversions among them.
 
-part geodesic, local
+part geodesic, local, navigation
 
 import vectors { Vec3, vec3 }
-import ./angles
+import ./angles { Bearing }
 import ./arcs { Solution }
 import ./failures { Invalid, Overflow }
 import ./geocentric { Axes }
 import ./iteration { Limit, NotSettled, default_limit }
 import ./registry { NotConnected, Registry, carry, moved_along }
 import ./systems { System }
+import ./travel { Course }
 import ./vincenty
 
 // A latitude north and a longitude east, with a height above the ellipsoid along its normal.

@@ -57,6 +57,16 @@ test "poles, antipodes and hairline gaps can be compared on any globe that isn't
   }
 }
 
+test "setting out settles on any globe, for a hair's breadth or a thousand radii" {
+  system = System("odd", Ellipsoid(each(5e-324, 1.0, 1e300), each(flattenings)))
+  from = Geographic(system, each(latitudes), 180.0)
+  for bearing in [0.0, 1e-300, 45.0, 89.99999999999999, 90.0, F64.min_value()] {
+    for far in [5e-324, -1e-310, 1e-17, 1.0, -1000.0] {
+      expect from.set_out(bearing, far * system.ellipsoid.radius) succeeds
+    }
+  }
+}
+
 test "comparisons give angles in range, for any floats" (numbers: [F64; 8]) {
   shift = Shift {
     translation: [numbers[0], 0.0, 0.0],

@@ -106,6 +106,25 @@ test "a bead that leaves on the initial bearing arrives after the distance, on t
   }
 }
 
+test "setting out leads where a bead slides, and going backward leads home" (
+  a: Place,
+  tenths: LongitudeTenths,
+  far: Percent,
+) {
+  (bearing, distance) = (F64(tenths) / 10.0, F64(far) / 14.0)
+  for flattening in [0.0, 0.003, 0.5, 0.9] {
+    from = a.on(globe(flattening))
+    found = from.set_out(bearing, distance)
+    (at, velocity) = slide(from, bearing, distance)
+    expect (at - point(found.position)).length() < 1e-9
+    expect (velocity - heading(found.position, found.bearing)).length() < 1e-8
+
+    back = found.position.set_out(found.bearing, -distance)
+    expect (point(back.position) - point(from)).length() < 1e-12
+    expect (heading(back.position, back.bearing) - heading(from, bearing)).length() < 1e-11
+  }
+}
+
 test "no detour is shorter, and the way back is as long" (
   a: Place,
   b: Place,

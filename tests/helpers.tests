@@ -1,4 +1,4 @@
-import ellipsoid { Centered, Ellipsoid, Geographic, Registry, Shift, System }
+import ellipsoid { Centered, Ellipsoid, Geographic, Registry, Shift, System, Waypoint }
 
 pub fn wgs84() -> System { System("WGS 84", Ellipsoid(6378137.0, 1.0 / 298.257223563)) }
 
@@ -28,6 +28,14 @@ pub fn gap(a: Centered, b: Centered) -> F64 {
   require a.system == b.system
 
   (a.x - b.x).hypot(a.y - b.y).hypot(a.z - b.z)
+}
+
+// Whether a waypoint is at this latitude and longitude and on this bearing, to 1e-8 degrees.
+pub fn is_at(found: Waypoint, latitude: F64, longitude: F64, bearing: F64) -> Bool {
+  found.position.latitude.is_near(latitude, 1e-8)
+    and found.position.longitude.is_near(longitude, 1e-8)
+    and found.position.height == 0.0
+    and found.bearing.is_near(bearing, 1e-8)
 }
 
 // Generated floats are seldom in range, so tests draw these whole numbers and scale them.
