@@ -24,6 +24,7 @@ pub type View = positions.View
 pub type Geodesic = positions.Geodesic
 
 // Following a way over the surface.
+pub type Route = positions.Route
 pub type Waypoint = positions.Waypoint
 
 // The shifts that connect systems.

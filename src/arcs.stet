@@ -59,7 +59,12 @@ fn bearings_to_antipode(from: Latitude) -> (F64, F64) {
 pub data Arc { start: Latitude, east: F64, north: F64, angle: F64 }
 
 pub fn Arc.new(from: Latitude, to: Latitude, eastward: F64) -> Arc {
-  (east, north, up) = direction(from, to, eastward)
+  Arc.toward(from, direction(from, to, eastward))
+}
+
+// The arc to a point with these east, north and up coordinates, on the axes at its start.
+pub fn Arc.toward(from: Latitude, end: (F64, F64, F64)) -> Arc {
+  (east, north, up) = end
   level = east.hypot(north)
   angle = level.atan2(up)
 

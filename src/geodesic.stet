@@ -8,7 +8,7 @@ pub data Geodesic { system: System, distance: F64, initial_bearing: F64, final_b
 
 // Measures on this position's ellipsoid, between the points of it that are beneath the two
 // positions. If their systems differ, `shifts` has to connect them. For nearly opposite points,
-// Vincenty's iteration may not settle, however high the limit is.
+// Vincenty's iteration may not settle, however high the limit is. `route_to` covers those.
 pub fn Geographic.geodesic_to(
   self,
   target: Geographic,

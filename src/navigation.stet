@@ -1,9 +1,12 @@
-// Following a geodesic over the surface.
+// Planning a route over the surface, and following a geodesic.
 
 part of positions
 
 // The farthest that one can set out, in radii.
 const greatest_distance = 1000.0
+
+// The smallest float above 0.
+const smallest_length = 5e-324
 
 // A point on the way, at height 0.
 pub type Waypoint {
@@ -19,7 +22,26 @@ pub type Waypoint {
   claim identical(@system, @position.system) and @position.height == 0.0
   claim @distance.is_finite() and 0.0 <= @bearing < 360.0
 
+// The shortest way between two points of the surface. The bearings are the directions of travel at
+// its ends, clockwise from north.
+pub type Route {
+  pub readonly system: System,
+  pub readonly start: Geographic,
+  pub readonly end: Geographic,
+  pub readonly length: F64,
+  pub readonly initial_bearing: F64,
+  pub readonly final_bearing: F64,
+}
+  claim identical(@start.system, @system) and identical(@end.system, @system)
+  claim @start.height == 0.0 and @end.height == 0.0
+  claim @length.is_finite() and @length >= 0.0
+  claim 0.0 <= @initial_bearing < 360.0 and 0.0 <= @final_bearing < 360.0
+  claim if @length == 0.0 {
+    @start == @end and @initial_bearing == 0.0 and @final_bearing == 0.0
+  }
+
 pub Waypoint is Equal
+pub Route is Equal
 
 // Follows the geodesic that leaves the surface point beneath this position on any finite bearing.
 // The distance may be up to 1,000 radii. A negative one goes backward, and the waypoint's bearing
@@ -55,6 +77,59 @@ pub fn Geographic.set_out(
   }
 
   @waypoint_after(bearing.floor_mod(360.0), distance, limit)
+}
+
+// Finds the shortest way on this position's ellipsoid, between the points of it that are beneath
+// the two positions. If their systems differ, `shifts` has to connect them. If two ways tie, it's
+// the one that sets out northward.
+pub fn Geographic.route_to(
+  self,
+  target: Geographic,
+  shifts: Registry = Registry(),
+  limit: Limit = default_limit,
+) -> Route fails NotConnected | NotSettled | Overflow {
+  claim if succeeds {
+    identical(result.system, @system) and result.start.is_beneath(self)
+  }
+
+  claim if succeeds {
+    result.end.is_beneath(target.in_system(@system, shifts, limit))
+  }
+
+  claim if succeeds { shifts.connects(target.system, @system) }
+  claim if fails NotConnected(_) { not shifts.connects(target.system, @system) }
+
+  // An iteration that doesn't settle is reported, and isn't given a higher limit or a second try.
+  claim (fails NotSettled) == (iteration.settle failed _ or iteration.search failed _)
+  claim if fails NotSettled(report) {
+    iteration.settle failed report or iteration.search failed report
+  }
+
+  claim before iteration.settle(_, steps) { steps == limit and not iteration.settle called }
+  claim before iteration.search(_, steps) { steps == limit and not iteration.search called }
+
+  moved = target.in_system(@system, shifts, limit)
+  start = geographic(@system, @latitude, @longitude, 0.0)
+  end = geographic(@system, moved.latitude, moved.longitude, 0.0)
+  if start == end {
+    return Route {
+      system: @system,
+      start,
+      end,
+      length: 0.0,
+      initial_bearing: 0.0,
+      final_bearing: 0.0,
+    }
+  }
+
+  eastward = angles.wrap_longitude(end.longitude - start.longitude)
+  Solution { distance, initial_bearing, final_bearing } =
+    shortest_way.solve(@system.ellipsoid, start.latitude, end.latitude, eastward, limit)
+  if not distance.is_finite() { fail Overflow {} }
+
+  // Each end needs a distance of its own, so a length that would round to 0 is rounded up.
+  length = if distance > 0.0 { distance } else { smallest_length }
+  Route { system: @system, start, end, length, initial_bearing, final_bearing }
 }
 
 // The waypoint that's a distance from here, on a bearing.

@@ -9,6 +9,7 @@ import ./failures { Invalid, Overflow }
 import ./geocentric { Axes }
 import ./iteration { Limit, NotSettled, default_limit }
 import ./registry { NotConnected, Registry, carry, moved_along }
+import ./shortest_way
 import ./systems { System }
 import ./travel { Course }
 import ./vincenty

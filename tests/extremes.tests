@@ -57,6 +57,17 @@ test "poles, antipodes and hairline gaps can be compared on any globe that isn't
   }
 }
 
+test "poles, antipodes and hairline gaps have routes on any globe that isn't huge" {
+  system = System("odd", Ellipsoid(each(5e-324, 1.0, 1e300), each(flattenings)))
+  from = Geographic(system, each(latitudes), 0.0)
+  for latitude in latitudes {
+    for longitude in longitudes {
+      route = from.route_to(Geographic(system, latitude, longitude))
+      expect route.length <= 4.0 * system.ellipsoid.radius
+    }
+  }
+}
+
 test "setting out settles on any globe, for a hair's breadth or a thousand radii" {
   system = System("odd", Ellipsoid(each(5e-324, 1.0, 1e300), each(flattenings)))
   from = Geographic(system, each(latitudes), 180.0)
