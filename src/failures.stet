@@ -12,6 +12,7 @@ pub table Invalid | rule: Str {
   depth           | "a height is too deep if it goes past the equator's plane"
   bearing         | "a bearing must be finite"
   distance        | "a distance must be finite, and at most 1,000 radii either way"
+  off_route       | "a distance along a route must be from 0 to its length"
 }
 
 pub Invalid is Shown {

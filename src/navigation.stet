@@ -132,6 +132,40 @@ pub fn Geographic.route_to(
   Route { system: @system, start, end, length, initial_bearing, final_bearing }
 }
 
+// Returns the waypoint at a distance from 0 to the route's length.
+pub fn Route.waypoint_at(self, distance: F64, limit: Limit = default_limit) -> Waypoint
+    fails Invalid | NotSettled {
+  claim (fails Invalid) == not (0.0 <= distance <= @length)
+  claim if fails Invalid(why) { why == :off_route }
+  claim if succeeds {
+    identical(result.system, @system) and result.distance == distance
+  }
+
+  claim if distance == 0.0 { succeeds and @starts_at(result) }
+  claim if distance == @length { succeeds and @ends_at(result) }
+
+  // An iteration that doesn't settle is reported, and isn't given a higher limit or a second try.
+  claim (fails NotSettled) == (iteration.search failed _)
+  claim if fails NotSettled(report) { iteration.search failed report }
+  claim before iteration.search(_, steps) { steps == limit and not iteration.search called }
+  claim if succeeds and 0.0 < distance < @length { iteration.search(:waypoint) returned _ }
+
+  if not (0.0 <= distance <= @length) { fail Invalid.off_route }
+  if distance == @length {
+    return Waypoint { system: @system, position: @end, distance, bearing: @final_bearing }
+  }
+
+  @start.waypoint_after(@initial_bearing, distance, limit)
+}
+
+spec fn Route.starts_at(self, first: Waypoint) -> Bool {
+  first.position.is_beneath(@start) and first.distance == 0.0 and first.bearing == @initial_bearing
+}
+
+spec fn Route.ends_at(self, last: Waypoint) -> Bool {
+  last.position.is_beneath(@end) and last.distance == @length and last.bearing == @final_bearing
+}
+
 // The waypoint that's a distance from here, on a bearing.
 fn Geographic.waypoint_after(self, bearing: Bearing, distance: F64, limit: Limit) -> Waypoint {
   proved require distance.is_finite()

@@ -64,6 +64,7 @@ test "poles, antipodes and hairline gaps have routes on any globe that isn't hug
     for longitude in longitudes {
       route = from.route_to(Geographic(system, latitude, longitude))
       expect route.length <= 4.0 * system.ellipsoid.radius
+      expect route.waypoint_at(route.length / 2.0) succeeds
     }
   }
 }

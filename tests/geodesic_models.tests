@@ -1,8 +1,8 @@
 // Checks geodesics against models that share no arithmetic with the package.
 
-import ellipsoid { Centered, Geodesic, Geographic, Local, NotSettled }
+import ellipsoid { Centered, Geodesic, Geographic, Local, NotSettled, Route, System }
 import vectors { Vec3, vec3 }
-import ./helpers { LongitudeTenths, Percent, Place, globe, wgs84 }
+import ./helpers { LongitudeTenths, Percent, Place, UpToNinety, globe, wgs84 }
 
 fn settled(from: Geographic, to: Geographic) -> Geodesic? {
   from.geodesic_to(to) catch NotSettled(_) { return none }
@@ -144,7 +144,42 @@ test "no detour is shorter, and the way back is as long" (
   }
 }
 
-// The tests above pass over what doesn't settle, so this one says how much has to.
+// The other place is drawn anywhere, and also near the antipode, where several geodesics arrive.
+fn routes_from(a: Place, b: Place, system: System) -> List<Route> {
+  from = a.on(system)
+  spread = system.ellipsoid.flattening / 10.0
+  latitude = F64(b.latitude) * spread * 0.1 - from.latitude * (1.0 - spread)
+  opposite = Geographic(system, latitude, from.longitude + 180.0 + F64(b.longitude) * spread)
+  [from.route_to(b.on(system)), from.route_to(opposite)]
+}
+
+test "a bead follows a route to its end, even if that's nearly opposite" (a: Place, b: Place) {
+  for flattening in [0.003, 0.5, 0.9] {
+    for route in routes_from(a, b, globe(flattening)) {
+      (at, velocity) = slide(route.start, route.initial_bearing, route.length)
+      expect (at - point(route.end)).length() < 1e-9
+      expect (velocity - heading(route.end, route.final_bearing)).length() < 1e-8
+    }
+  }
+}
+
+test "no route is longer than a detour in any direction, or than the way back" (
+  a: Place,
+  b: Place,
+  f: UpToNinety,
+) {
+  for system in [globe(0.003), globe(F64(f) / 100.0)] {
+    for route in routes_from(a, b, system) {
+      expect route.end.route_to(route.start).length.is_near(route.length, 1e-13)
+      for step in 0..24 {
+        via = route.start.set_out(F64(step) * 15.0, route.length / 2.0)
+        expect route.length <= via.distance + via.position.route_to(route.end).length + 1e-13
+      }
+    }
+  }
+}
+
+// The tests of `geodesic_to` pass over what doesn't settle, so this one says how much has to.
 test "up to a flattening of 0.5, points within 60 degrees of longitude always settle" (
   a: Place,
   b: Place,
@@ -166,6 +201,8 @@ fn Spot.on_face(self, side: F64) -> Geographic {
 
 test "on one face of a coin, the shortest way is a straight line" (a: Spot, b: Spot) {
   (from, to) = (a.on_face(1.0), b.on_face(1.0))
+  expect from.route_to(to).length.is_near((point(from) - point(to)).length(), 1e-11)
+
   way = settled(from, to) else {
     // Vincenty's iteration diverges for far-apart points that are both toward the rim.
     expect min(a.from_center, b.from_center) > 50
@@ -191,11 +228,13 @@ fn shortest_over_rim(from: Geographic, to: Geographic) -> F64 {
 
 test "between the faces of a coin, no way over the rim is shorter" (a: Spot, b: Spot) {
   (from, to) = (a.on_face(1.0), b.on_face(-1.0))
+  over_rim = shortest_over_rim(from, to)
+  expect over_rim - 1e-4 <= from.route_to(to).length <= over_rim + 1e-11
+
   way = settled(from, to) else {
     expect min(a.from_center, b.from_center) > 50 or (a.longitude - b.longitude).abs() > 900
     return
   }
 
-  over_rim = shortest_over_rim(from, to)
   expect over_rim - 1e-4 <= way.distance <= over_rim + 1e-11
 }

@@ -42,6 +42,7 @@ pub fn is_at(found: Waypoint, latitude: F64, longitude: F64, bearing: F64) -> Bo
 pub type Percent = Int where 0 <= it <= 99
 pub type LatitudeTenths = Int where -900 <= it <= 900
 pub type LongitudeTenths = Int where -1799 <= it <= 1800
+pub type UpToNinety = Int where 0 <= it <= 90
 pub data Place { latitude: LatitudeTenths, longitude: LongitudeTenths }
 
 pub fn Place.on(self, system: System, height: F64 = 0.0) -> Geographic {

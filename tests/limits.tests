@@ -47,5 +47,7 @@ test "a low limit gives a report or the full answer, and never a rougher one" (
     }
 
     if from.geodesic_to(to, limit: limit) returns way { expect way == from.geodesic_to(to) }
+    if from.route_to(to, limit: limit) returns route { expect route == from.route_to(to) }
+    if from.set_out(70.0, 2.0, limit) returns found { expect found == from.set_out(70.0, 2.0) }
   }
 }

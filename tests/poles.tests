@@ -1,7 +1,7 @@
 // A pole stays a pole, though rounding leaves it a little off the axis.
 
 import ellipsoid { Centered, Ellipsoid, Geographic, Registry, Shift, System }
-import ./helpers { Percent, Place, globe, wgs84 }
+import ./helpers { Percent, Place, UpToNinety, globe, wgs84 }
 
 test "ED50's north pole comes back from WGS 84, and keeps its bearings" {
   ed50 = System("ED50", Ellipsoid(6378388.0, 1.0 / 297.0))
@@ -42,8 +42,6 @@ test "a latitude and longitude that are given beside the axis are kept" {
   expect (given.latitude, given.longitude) == (89.99999999999999, 48.0)
   expect given.in_system(wgs84(), Registry()) == given
 }
-
-type UpToNinety = Int where 0 <= it <= 90
 
 // Both poles, at heights from just under the surface to far above it.
 fn poles(system: System) -> List<Geographic> {

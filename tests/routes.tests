@@ -1,7 +1,7 @@
 import ellipsoid {
   Ellipsoid, Geographic, NotConnected, NotSettled, Overflow, Registry, Route, Shift, System,
 }
-import ./helpers { Percent, Place, globe, wgs84 }
+import ./helpers { Percent, Place, globe, is_at, wgs84 }
 
 fn route(system: System, from: (F64, F64), to: (F64, F64)) -> Route {
   Geographic(system, from.0, from.1).route_to(Geographic(system, to.0, to.1))
@@ -105,6 +105,9 @@ test "a target in another system is shifted at its own height, or refused" {
   found = geneva.route_to(summit, shifts)
   expect found.system == wgs84() and found.length.is_near(69526.806, 1e-3)
   expect found.initial_bearing.is_near(126.214149390, 1e-8)
+  last = found.waypoint_at(found.length)
+  expect last.system == wgs84() and is_at(last, 45.832553504, 6.865182449, found.final_bearing)
+
   expect geneva.route_to(summit) fails NotConnected { .. }
   expect geneva.route_to(summit, shifts, 1) fails NotSettled { goal: :latitude, limit: 1 }
 }
