@@ -13,6 +13,7 @@ pub table Invalid | rule: Str {
   bearing         | "a bearing must be finite"
   distance        | "a distance must be finite, and at most 1,000 radii either way"
   off_route       | "a distance along a route must be from 0 to its length"
+  spacing         | "a spacing must be finite and more than 0, and need at most 1,000,000 legs"
 }
 
 pub Invalid is Shown {

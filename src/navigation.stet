@@ -5,6 +5,9 @@ part of positions
 // The farthest that one can set out, in radii.
 const greatest_distance = 1000.0
 
+// The most legs that a route is cut into.
+const most_legs = 1_000_000
+
 // The smallest float above 0.
 const smallest_length = 5e-324
 
@@ -156,6 +159,49 @@ pub fn Route.waypoint_at(self, distance: F64, limit: Limit = default_limit) -> W
   }
 
   @start.waypoint_after(@initial_bearing, distance, limit)
+}
+
+// Returns the waypoints that cut the route into the fewest equal legs that are no longer than
+// `spacing`, in order, with both ends. `limit` applies to each.
+pub fn Route.waypoints(self, spacing: F64, limit: Limit = default_limit) -> List<Waypoint>
+    fails Invalid | NotSettled {
+  spec is_enough = any legs in 1..=1_000_000 { @length / F64(legs) <= spacing }
+
+  claim (fails Invalid) == not (spacing.is_finite() and spacing > 0.0 and is_enough)
+  claim if fails Invalid(why) { why == :spacing }
+  claim if succeeds { 2 <= result.size <= 1_000_001 }
+  claim if succeeds { @starts_at(result[0]) and @ends_at(result[result.size - 1]) }
+
+  // No leg is longer than the spacing, and with fewer legs they would be.
+  claim if succeeds { @length / F64(result.size - 1) <= spacing }
+  claim if succeeds {
+    every legs in 1..result.size - 1 { not (@length / F64(legs) <= spacing) }
+  }
+
+  // An iteration that doesn't settle is reported, and isn't given a higher limit.
+  claim (fails NotSettled) == (iteration.search failed _)
+  claim if fails NotSettled(report) { iteration.search failed report }
+  claim before iteration.search(_, steps) { steps == limit }
+
+  legs = fewest_legs(@length, spacing) else fail Invalid.spacing
+  var found = List<Waypoint>()
+  for leg in 0..legs {
+    found.push(@waypoint_at(@length * (F64(leg) / F64(legs)), limit))
+  }
+
+  found.push(@waypoint_at(@length, limit))
+  found
+}
+
+// Rounding up `length / spacing` can be off by one either way, since that's rounded too. Trying
+// each count costs next to nothing beside a waypoint for each.
+fn fewest_legs(length: F64, spacing: F64) -> Int? {
+  if not (spacing.is_finite() and spacing > 0.0) { return none }
+  for legs in 1..=most_legs {
+    if length / F64(legs) <= spacing { return legs }
+  }
+
+  none
 }
 
 spec fn Route.starts_at(self, first: Waypoint) -> Bool {

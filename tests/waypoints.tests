@@ -56,6 +56,59 @@ test "a route over a pole has a waypoint there, with a bearing as on longitude 0
   expect halfway.position == Geographic(wgs84(), 90.0, 0.0) and halfway.bearing.is_near(310.0, 1e-8)
 }
 
+test "a spacing cuts a route into equal legs, in order, with both ends" {
+  way = atlantic()
+  found = way.waypoints(1e6)
+  expect found.size == 7 and is_at(found[3], 52.237982141, -41.290016432, 255.344706920)
+  expect found[0] == way.waypoint_at(0.0) and found[6] == way.waypoint_at(way.length)
+  expect found[6].position == Geographic(wgs84(), 40.64, -73.78)
+  for i in 1..7 {
+    expect (found[i].distance - found[i - 1].distance).is_near(925901.443, 1e-3)
+    expect found[i - 1].position.geodesic_to(found[i].position).distance.is_near(925901.443, 1e-3)
+  }
+
+  expect way.waypoints(1e6, limit: 1) fails NotSettled { goal: :waypoint, limit: 1 }
+}
+
+test "a spacing that divides the length needs no extra leg, but a hair less does" {
+  way = atlantic()
+  for legs in 1..=60 {
+    spacing = way.length / F64(legs)
+    expect way.waypoints(spacing).size == legs + 1
+    expect way.waypoints(spacing.nextafter(0.0)).size == legs + 2
+  }
+
+  expect way.waypoints(F64.max_value()).size == 2
+}
+
+test "a spacing must be finite and more than 0, and need at most a million legs" {
+  too_close = (atlantic().length / 1e6).nextafter(0.0)
+  for spacing in [0.0, -1.0, F64.infinity(), F64.nan(), 5.0, too_close, 5e-324] {
+    expect atlantic().waypoints(spacing) fails Invalid.spacing
+  }
+
+  expect "{Invalid.spacing}"
+    == "a spacing must be finite and more than 0, and need at most 1,000,000 legs"
+}
+
+test "a route from a point to itself has one leg, at any valid spacing" {
+  way = route((10.0, 20.0), (10.0, 20.0))
+  found = way.waypoints(each(5e-324, 1.0, F64.max_value()))
+  expect found.size == 2
+  for one in found {
+    expect one.position == Geographic(wgs84(), 10.0, 20.0)
+    expect one.distance == 0.0 and one.bearing == 0.0
+  }
+
+  expect way.waypoints(each(0.0, F64.infinity())) fails Invalid.spacing
+}
+
+test "the longest route that fits a float can be cut into legs" {
+  huge = System("huge", Ellipsoid(1e308, 0.0))
+  found = Geographic(huge, 0.0, 0.0).route_to(Geographic(huge, 0.0, 100.0)).waypoints(1.8e307)
+  expect found.size == 11 and is_at(found[9], 0.0, 90.0, 90.0)
+}
+
 // How far from a route's end, in radii, one arrives by setting out from a waypoint. From the last
 // one, this goes backward to the start instead, to try the final bearing.
 fn worst_arrival(way: Route, fraction: F64) -> F64 {
