@@ -172,6 +172,16 @@ pub fn Route.waypoints(self, spacing: F64, limit: Limit = default_limit) -> List
   claim if succeeds { 2 <= result.size <= 1_000_001 }
   claim if succeeds { @starts_at(result[0]) and @ends_at(result[result.size - 1]) }
 
+  claim if succeeds {
+    every one in result { identical(one.system, @system) }
+  }
+
+  claim if succeeds {
+    every i in 1..result.size - 1 {
+      result[i].distance == @length * (F64(i) / F64(result.size - 1))
+    }
+  }
+
   // No leg is longer than the spacing, and with fewer legs they would be.
   claim if succeeds { @length / F64(result.size - 1) <= spacing }
   claim if succeeds {
@@ -184,13 +194,28 @@ pub fn Route.waypoints(self, spacing: F64, limit: Limit = default_limit) -> List
   claim before iteration.search(_, steps) { steps == limit }
 
   legs = fewest_legs(@length, spacing) else fail Invalid.spacing
-  var found = List<Waypoint>()
-  for leg in 0..legs {
-    found.push(@waypoint_at(@length * (F64(leg) / F64(legs)), limit))
+  var found: List<Waypoint> = [@waypoint_at(0.0, limit)]
+  for leg in 1..legs {
+    invariant found.size == leg and @starts_at(found[0])
+    invariant every one in found { identical(one.system, @system) }
+    invariant every i in 1..leg { found[i].distance == distance_after(i, legs, @length) }
+
+    found.push(@waypoint_at(distance_after(leg, legs, @length), limit))
   }
 
   found.push(@waypoint_at(@length, limit))
   found
+}
+
+// How far along a route some of its legs reach. Dividing first keeps it from overflowing.
+fn distance_after(leg: Int, legs: Int, length: F64) -> F64 {
+  claim if 0 < leg < legs <= most_legs and length.is_finite() and length >= 0.0 {
+    0.0 <= result <= length
+  }
+
+  fraction = F64(leg) / F64(legs)
+  prove if 0 < leg < legs <= most_legs { 0.0 <= fraction <= 1.0 }
+  length * fraction
 }
 
 // Rounding up `length / spacing` can be off by one either way, since that's rounded too. Trying
