@@ -55,6 +55,17 @@ pub proof fn geodesic_follows_the_chain(
   }
 }
 
+pub proof fn route_follows_the_chain(
+  start: Geographic,
+  target: Geographic,
+  shifts: Registry,
+  limit: Limit,
+) {
+  claim if start.route_to(target, shifts, limit) returns route {
+    identical(route, start.route_to(target.in_system(start.system, shifts, limit), shifts, limit))
+  }
+}
+
 // However a position was made, its own numbers are accepted, and make it again.
 pub proof fn numbers_are_taken_back(position: Geographic) {
   claim Geographic(

@@ -111,6 +111,9 @@ pub fn Geographic.route_to(
   claim before iteration.settle(_, steps) { steps == limit and not iteration.settle called }
   claim before iteration.search(_, steps) { steps == limit and not iteration.search called }
 
+  // Nor is the search skipped, unless the way runs along a meridian.
+  claim if succeeds and not result.is_on_a_meridian() { iteration.search(:geodesic) returned _ }
+
   moved = target.in_system(@system, shifts, limit)
   start = geographic(@system, @latitude, @longitude, 0.0)
   end = geographic(@system, moved.latitude, moved.longitude, 0.0)
@@ -133,6 +136,15 @@ pub fn Geographic.route_to(
   // Each end needs a distance of its own, so a length that would round to 0 is rounded up.
   length = if distance > 0.0 { distance } else { smallest_length }
   Route { system: @system, start, end, length, initial_bearing, final_bearing }
+}
+
+spec fn Route.is_on_a_meridian(self) -> Bool {
+  apart = angles.wrap_longitude(@end.longitude - @start.longitude).abs()
+  @start == @end
+    or apart == 0.0
+    or apart == 180.0
+    or @start.latitude.abs() == 90.0
+    or @end.latitude.abs() == 90.0
 }
 
 // Returns the waypoint at a distance from 0 to the route's length.
@@ -176,9 +188,9 @@ pub fn Route.waypoints(self, spacing: F64, limit: Limit = default_limit) -> List
     every one in result { identical(one.system, @system) }
   }
 
-  claim if succeeds {
-    every i in 1..result.size - 1 {
-      result[i].distance == @length * (F64(i) / F64(result.size - 1))
+  claim if succeeds and fewest_legs(@length, spacing) is some(legs) {
+    result.size == legs + 1 and every i in 1..legs {
+      identical(result[i], @waypoint_at(distance_after(i, legs, @length), limit))
     }
   }
 
@@ -198,7 +210,9 @@ pub fn Route.waypoints(self, spacing: F64, limit: Limit = default_limit) -> List
   for leg in 1..legs {
     invariant found.size == leg and @starts_at(found[0])
     invariant every one in found { identical(one.system, @system) }
-    invariant every i in 1..leg { found[i].distance == distance_after(i, legs, @length) }
+    invariant every i in 1..leg {
+      identical(found[i], @waypoint_at(distance_after(i, legs, @length), limit))
+    }
 
     found.push(@waypoint_at(distance_after(leg, legs, @length), limit))
   }
@@ -209,6 +223,7 @@ pub fn Route.waypoints(self, spacing: F64, limit: Limit = default_limit) -> List
 
 // How far along a route some of its legs reach. Dividing first keeps it from overflowing.
 fn distance_after(leg: Int, legs: Int, length: F64) -> F64 {
+  claim identical(result, length * (F64(leg) / F64(legs)))
   claim if 0 < leg < legs <= most_legs and length.is_finite() and length >= 0.0 {
     0.0 <= result <= length
   }
