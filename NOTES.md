@@ -1,7 +1,9 @@
 # Notes
 
 ## Open questions
-None.
+- **Should rules 11 and 12 leave out a radius below about 1e-312?** Floats that small have too few
+  digits to hold a length to 1e-11 of the radius, so no method could keep the rules there. Such a
+  globe still gets routes, with rounded lengths, and README.md says so.
 
 ## Rules that must always hold
 1. Two positions in different reference systems are never compared, unless shifts that I

@@ -1,5 +1,5 @@
 # ellipsoid
-A Stet package for positions on any flattened globe. It converts among latitude and height, planet-centered coordinates and local east-north-up frames, shifts positions between reference systems, and finds surface distances and bearings by Vincenty's iteration.
+A Stet package for positions on any flattened globe. It converts among latitude and height, planet-centered coordinates and local east-north-up frames, shifts positions between reference systems, finds surface distances and bearings by Vincenty's iteration, and plans and follows a route between any two places.
 
 Add it with `stet add PATH_TO_THIS_FOLDER geo/ellipsoid`, and then:
 
@@ -32,7 +32,7 @@ That prints:
     69696 m away, 3.34 degrees up
     69527 m over the surface of WGS 84
 
-demo/main.stet is a longer example, with a rotation, a local frame and both kinds of refusal.
+demo/main.stet is a longer example, with a rotation, a local frame, both kinds of refusal and a route to the far side.
 
 ## The calls
 Angles are in degrees, and lengths are in the unit of the radius. Bearings and azimuths run clockwise from north, from 0 up to 360. Every position and result has a `system`.
@@ -48,6 +48,9 @@ Angles are in degrees, and lengths are in the unit of the radius. Bearings and a
 | `in_system(system, shifts)` | A Geographic or a Centered in another system. |
 | `observer.look_at(target, shifts)`, `local.view()` | A View, with `range`, `elevation` and `azimuth`. |
 | `start.geodesic_to(target, shifts)` | A Geodesic, with `distance`, `initial_bearing` and `final_bearing`. It runs between the surface points beneath the two positions. |
+| `start.route_to(target, shifts)` | A Route, with `length`, `initial_bearing` and `final_bearing`, and its `start` and `end` on the surface. |
+| `route.waypoint_at(distance)`, `route.waypoints(spacing)` | A Waypoint, or a list of them. Each has a `position` at height 0, its `distance` from the start, and the `bearing` of travel there. |
+| `start.set_out(bearing, distance)` | The Waypoint that's reached along the geodesic. |
 | `Registry()`, `shifts.register(from, to, shift)` | A set of shifts. Each works in both directions. |
 | `shifts.chain(from, to)` | The systems along the chain with the fewest shifts. |
 
@@ -68,14 +71,55 @@ A position that goes to another form or system and back is where it was, to with
 | Failure | When |
 |-|-|
 | `NotConnected` | No chain of registered shifts connects the two systems. |
-| `NotSettled` | An iteration didn't settle within its limit. That's 1,000 steps, unless you pass `limit:` to `geodesic_to`, `to_geographic` or a Geographic's `in_system`. |
+| `NotSettled` | An iteration didn't settle within its limit. That's 1,000 steps, unless you pass `limit:` to `geodesic_to`, `route_to`, `set_out`, `waypoint_at`, `waypoints`, `to_geographic` or a Geographic's `in_system`. |
 | `Invalid` | An argument is out of range or isn't finite, or a height is too deep. But a `limit` below 1 panics, so check one from outside with `Limit.of(n)`. |
 | `Conflict` | A shift has the same system at both ends, its pair already has one, or a name is registered with another ellipsoid. |
 | `Overflow` | A length is too large for a 64-bit float. |
 
 "Vincenty" here means his iteration. His series are only accurate on a nearly round globe, so the package works out the integrals that they stand for, which are accurate on any.
 
-Expect `NotSettled` from `geodesic_to` for points that are nearly opposite, where that iteration doesn't converge. There's no fallback to another method. On the Earth, that's within about a degree of the antipode. The region grows with the flattening: it took in under 1% of sampled pairs at 0.1 (about Saturn's), 16% at 0.5 and 60% at 0.9. Above about 0.97, even two neighbors on the equator need a higher limit. Distances that do settle stay accurate on such globes.
+Expect `NotSettled` from `geodesic_to` for points that are nearly opposite, where that iteration doesn't converge. It doesn't fall back to another method, so use `route_to` for those. On the Earth, that's within about a degree of the antipode. The region grows with the flattening: it took in under 1% of sampled pairs at 0.1 (about Saturn's), 16% at 0.5 and 60% at 0.9. Above about 0.97, even two neighbors on the equator need a higher limit. Distances that do settle stay accurate on such globes.
+
+## Routes and waypoints
+```stet
+import geo/ellipsoid { Ellipsoid, Geographic, System }
+
+fn main() {
+  wgs84 = System("WGS 84", Ellipsoid(6378137.0, 1.0 / 298.257223563))
+  london = Geographic(wgs84, latitude: 51.47, longitude: -0.45)
+  new_york = Geographic(wgs84, latitude: 40.64, longitude: -73.78)
+
+  route = london.route_to(new_york)
+  for waypoint in route.waypoints(spacing: 2_000_000.0) {
+    at = waypoint.position
+    place = "{at.latitude.to_fixed(2)}, {at.longitude.to_fixed(2)}"
+    Console.print("{waypoint.distance.to_fixed(0)} m: {place} on {waypoint.bearing.to_fixed(1)}")
+  }
+
+  ahead = london.set_out(bearing: 288.0, distance: 1_000_000.0).position
+  Console.print("1,000 km out: {ahead.latitude.to_fixed(2)}, {ahead.longitude.to_fixed(2)}")
+}
+```
+
+That prints:
+
+    0 m: 51.47, -0.45 on 288.0
+    1851803 m: 53.58, -27.69 on 266.2
+    3703606 m: 49.45, -53.70 on 245.7
+    5555409 m: 40.64, -73.78 on 231.4
+    1,000 km out: 53.40, -14.84
+
+**Which to use.** Use `route_to` if you need points along the way, or an answer for every pair, including nearly opposite ones. Use `geodesic_to` if you want Vincenty's iteration itself, and can handle its refusals. Where both answer, their lengths agree to 1e-12 of the radius. To go somewhere on a bearing, use `set_out` and not a local frame, which is flat.
+
+**Routes.** A route is the shortest way between the surface points beneath two positions. A target in another system is shifted first, at its own height. If two ways tie, the route is the one that sets out northward. Exactly opposite points, and a point and itself, get the bearings that `geodesic_to` gives. `waypoint_at` takes any distance from 0 to the length. The waypoints at those two ends have exactly the start's and the target's latitude and longitude, and the initial and final bearings.
+
+**Spacing.** `waypoints` cuts a route into the fewest equal legs that are no longer than the spacing, and at least one. It gives both ends. The spacing has to be finite and more than 0, and need at most 1,000,000 legs. That many take about 150 MB, and about 5 seconds on the Earth or 35 at a flattening of 0.9.
+
+**Setting out.** The bearing may be any finite number, and the distance up to 1,000 radii either way, so it can go round and round. A negative distance goes backward, and the waypoint's bearing still points forward. Distance 0 gives exactly the start's latitude and longitude.
+
+**Poles.** A waypoint that's worked out within the polar axis's tolerance is a pole, with longitude 0. Bearings there are as on longitude 0, both leaving and arriving. So one who reaches the north pole along longitude 50 is on bearing 310.
+
+**Accuracy.** Up to a flattening of 0.9, no way is shorter than a route by more than 1e-11 of the radius, and setting out from any of its waypoints for the distance that's left arrives within that of its end. That takes a radius above about 1e-312, since smaller floats have too few digits. Flatter globes have routes too, but waypoints lose digits there. For each radius traveled, one can be off by about 1e-15 / (1 - flattening) of the radius, as well as the axis's tolerance and what a latitude loses.
 
 ## What's proved
 **Systems and shifts**
@@ -86,7 +130,9 @@ Expect `NotSettled` from `geodesic_to` for points that are nearly opposite, wher
 
 **Iterations**
 - `to_geographic`, a Geographic's `in_system` and `geodesic_to` fail with `NotSettled` exactly when one of their iterations doesn't settle. Each iteration gets the limit that you passed, and is never tried again.
-- An iteration takes no more steps than its limit, and only gives up once it has taken them all and none has settled. Settled means that the value is finite, and that another step would move it by at most 1 part in 10^13.
+- Each of those iterations takes no more steps than its limit, and only gives up once it has taken them all and none has settled. Settled means that the value is finite, and that another step would move it by at most 1 part in 10^13.
+- `route_to`, `set_out`, `waypoint_at` and `waypoints` also fail with `NotSettled` exactly when one of their iterations doesn't settle, and each gets the limit that you passed. They search between two bounds, and there settled means a miss of at most 1e-13. A search takes no more steps than its limit, and only gives up once it has taken them all and none has come within 1e-15.
+- A route is only returned after its search has settled, unless it runs along a meridian. So is a waypoint, except at distance 0 and at a route's end. That the miss is the relative error in longitude or distance is only tested.
 - A geodesic is only returned after its iteration has settled. So is a latitude, except within the polar axis's tolerance or in the equator's plane, where it has a formula. The steps themselves, and the arithmetic that turns a settled value into an answer, are only tested.
 
 **Results**
@@ -96,9 +142,15 @@ Expect `NotSettled` from `geodesic_to` for points that are nearly opposite, wher
 - Any position's own latitude, longitude and height are accepted, and make an equal position.
 - Each result carries the system that it was asked for in.
 
+**Routes and waypoints**
+- A bearing, a distance or a spacing is `Invalid` exactly when it's outside the ranges above, and the failure says which.
+- A waypoint is at height 0, and has the distance that was asked for. Setting out for distance 0 gives exactly the start's latitude and longitude.
+- A route's first and last waypoints have exactly the start's and the shifted target's latitude and longitude, and its initial and final bearings.
+- A route's length divided by its number of legs is never more than the spacing, and with fewer legs it would be. The waypoints are the route's own at each multiple of that length, in order. Where on the globe those are is only tested.
+
 ## What's checked on every call
 The prover can't follow trigonometry, so these hold because the code tests its own answer. What's proved is that no result gets past the test.
-- Coordinates, heights, ranges and distances are finite. If one isn't, the call fails with `Overflow`.
+- Coordinates, heights, ranges, distances and routes' lengths are finite. If one isn't, the call fails with `Overflow`.
 - Latitudes, longitudes, elevations, azimuths and bearings are in their ranges, and so aren't NaN. If a computed one weren't, the call would panic. No input is known to cause that.
 - A height that a conversion works out isn't too deep. If rounding takes it there, it becomes the greatest depth. That's only known to happen if the radius is below about 1e-309.
 
@@ -110,5 +162,8 @@ All of the trigonometry, and so the accuracy of every number:
 - A depth that's accepted is the distance to the nearest point of the surface.
 - A view's range, elevation and azimuth lead back to its point.
 - Distances on the Earth agree with Vincenty's series to 0.1 mm. On flatter globes, they and their bearings agree with a simulated bead that slides over the surface, and no sampled detour is shorter. On a globe as flat as a coin, they agree with straight lines across its faces and over its rim.
+- Routes and waypoints agree with the bead too, even between nearly opposite points. No sampled detour is shorter than a route, a tie sets out northward, and routes agree with `geodesic_to` and with the straight lines on a coin.
+- Every pair has a route at the default limit. Up to flattening 0.9, setting out from a waypoint arrives within 1e-12 of the radius of the route's end.
+- A waypoint within the axis's tolerance is a pole, with its bearing as on longitude 0.
 - Ordinary input gets an answer. No proof says which iterations settle, or that `Overflow` is kept for lengths near the largest float.
 - Extreme floats give an answer or a failure, and not a panic or a hang. The loop that integrates along a geodesic isn't proved to end.

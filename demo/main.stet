@@ -1,6 +1,8 @@
 // A surveyor at Greenwich, whose map is in OSGB36, sights an aircraft that reports in WGS 84.
 
-import ellipsoid { Ellipsoid, Geographic, NotConnected, NotSettled, Registry, Shift, System }
+import ellipsoid {
+  Ellipsoid, Geographic, NotConnected, NotSettled, Registry, Shift, System, Waypoint,
+}
 
 fn print_way(label: Str, from: Geographic, to: Geographic, shifts: Registry) {
   way = from.geodesic_to(to, shifts) catch NotSettled(problem) {
@@ -11,6 +13,12 @@ fn print_way(label: Str, from: Geographic, to: Geographic, shifts: Registry) {
   kilometers = (way.distance / 1000.0).to_fixed(3)
   bearing = way.initial_bearing.to_fixed(2)
   Console.print("{label}: {kilometers} km on bearing {bearing}, in {way.system.name}")
+}
+
+fn print_waypoint(waypoint: Waypoint) {
+  (at, kilometers) = (waypoint.position, (waypoint.distance / 1000.0).to_fixed(0))
+  place = "{at.latitude.to_fixed(2)}, {at.longitude.to_fixed(2)}"
+  Console.print("After {kilometers} km: {place} on bearing {waypoint.bearing.to_fixed(2)}")
 }
 
 fn main() {
@@ -41,7 +49,13 @@ fn main() {
   Console.print("Its offset: east {east} m, north {north} m, up {up} m")
 
   print_way("To Sydney", greenwich, Geographic(wgs84, -33.8568, 151.2153), shifts)
-  print_way("To the far side", greenwich, Geographic(wgs84, -51.5, 179.9), shifts)
+  far_side = Geographic(wgs84, -51.5, 179.9)
+  print_way("To the far side", greenwich, far_side, shifts)
+
+  // Nearly opposite places still have a route.
+  for waypoint in greenwich.route_to(far_side, shifts).waypoints(7_000_000.0) {
+    print_waypoint(waypoint)
+  }
 
   // Saturn is about thirty times as flattened as the Earth.
   saturn = System("Saturn", Ellipsoid(60_268_000.0, 0.09796))
