@@ -228,9 +228,7 @@ fn distance_after(leg: Int, legs: Int, length: F64) -> F64 {
     0.0 <= result <= length
   }
 
-  fraction = F64(leg) / F64(legs)
-  prove if 0 < leg < legs <= most_legs { 0.0 <= fraction <= 1.0 }
-  length * fraction
+  length * (F64(leg) / F64(legs))
 }
 
 // Rounding up `length / spacing` can be off by one either way, since that's rounded too. Trying
