@@ -77,7 +77,7 @@ fn slide(from: Geographic, bearing: F64, distance: F64) -> (Vec3<F64>, Vec3<F64>
   var at = point(from), velocity = heading(from, bearing), left = distance
   while left > 0.0 {
     // The steps are short near the rim, where the surface bends sharply.
-    h = min(left, 0.002 * (at.z / b).hypot(b).powi(2))
+    h = min(left, 0.001 * (at.z / b).hypot(b).powi(2))
     a1 = pull(b, at, velocity)
     v2 = velocity + a1 * (h / 2.0)
     a2 = pull(b, at + velocity * (h / 2.0), v2)
