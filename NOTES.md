@@ -1,14 +1,16 @@
 # Notes
 
 ## Open questions
-- **Should rules 11 and 12 leave out a radius below about 1e-312?** Floats that small have too few
-  digits to hold a length to 1e-11 of the radius, so no method could keep the rules there. Such a
-  globe still gets routes, with rounded lengths, and README.md says so.
+- **Should a preferred system win even if its chain has more shifts?** The ticket says to use a chain
+  that passes through it wherever there's a choice, but SPEC.md and rule 2 say that the fewest shifts
+  are used. The ticket doesn't lift that rule, and all of its cases are ties, so a preference only
+  chooses among the shortest chains. For example, a direct shift from ED50 to OSGB36 is used even if
+  ETRS89 is preferred. To have it otherwise, SPEC.md and rule 2 would need an exception.
 
 ## Rules that must always hold
 1. Two positions in different reference systems are never compared, unless shifts that I
    registered connect the systems. If they do, I'm not turned away.
-2. No chain of my shifts is shorter than the one that's used.
+2. No chain of my shifts is shorter than the one that's used, whatever I prefer.
 3. I'm never handed the last guess of an iteration that didn't settle within its limit.
 4. A point on the polar axis has longitude zero. When a conversion works out a latitude, that takes
    in any point within 1e-14 of the radius, or of its distance from the center if that's greater.
@@ -26,10 +28,15 @@
 10. Any latitude, longitude and height that the package gives me are accepted when I give them back,
     and make an equal position.
 11. Up to flattening 0.9, every connected pair has a route at the default limit, unless a length
-    overflows, and no way is shorter by more than 1e-11 of the radius.
+    overflows, and no way is shorter by more than 1e-11 of the radius. This leaves out a radius below
+    about 1e-312.
 12. Up to flattening 0.9, if I set out from any waypoint of a route, on its bearing, for the distance
-    that's left, I arrive within 1e-11 of the radius of the route's end.
+    that's left, I arrive within 1e-11 of the radius of the route's end. This leaves out a radius
+    below about 1e-312.
 13. A route's length divided by its number of legs is never more than my spacing.
+14. Whatever I prefer, the chain for the way back is the reverse of the way out.
+15. A preference never changes which systems are connected.
+16. Every call that crosses between systems uses the chain that I'm told when I ask.
 
 ## Other rules
 - A longitude may be any finite number. It's stored above -180 and up to 180.
@@ -37,8 +44,11 @@
   longitude 0, both leaving and arriving.
 - A point inside the globe gets the latitude of the nearest surface point, and the northern one if
   two tie. The center is at latitude 90.
-- If chains tie, the search starts from the end whose name sorts first, tries shifts in the order
-  that they were registered, and takes the first chain that it finds.
+- If chains tie, the usual one is found by a search that starts from the end whose name sorts first,
+  tries shifts in the order that they were registered, and takes the first chain that it finds.
+- If one of the shortest chains passes through my preferred system, the chain is the usual one to
+  that system and then the usual one from it. That holds even if the usual chain between the two
+  ends passes through it by another way. If none does, or it's an end, the chain is the usual one.
 - A system is connected to itself, even if it was never registered.
 - A registered shift can't be replaced or removed. Build another registry.
 - A point seen from itself has elevation 0 and azimuth 0, and its geodesic and its route have
