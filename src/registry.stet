@@ -6,7 +6,13 @@ import ./routes { Links }
 import ./shifts { Shift, Transform }
 import ./systems { Ellipsoid, System }
 
-pub type Registry { ellipsoids: Map<Text, Ellipsoid>, links: Links }
+pub type Registry {
+  ellipsoids: Map<Text, Ellipsoid>,
+  links: Links,
+
+  // The system that chains go through when they can. It needn't be registered.
+  pub readonly preferred: System?,
+}
   claim routes.is_two_way(@links)
   claim every name, _ in @links { @ellipsoids.has(name) }
 
@@ -37,8 +43,26 @@ pub NotConnected is Shown {
 
 pub fn Registry.new() -> Registry {
   claim every a: System, b: System { not result.has_shift(a, b) }
+  claim result.preferred is none
 
-  Registry { ellipsoids: Map(), links: Map() }
+  Registry { ellipsoids: Map(), links: Map(), preferred: none }
+}
+
+// Makes this the preferred system, in place of any other. That doesn't register it or take its
+// name.
+pub fn Registry.prefer(edit self, take system: System) {
+  claim never panics
+  claim identical(@preferred, some(old system))
+  claim identical(@ellipsoids, old @ellipsoids) and identical(@links, old @links)
+
+  @preferred = system
+}
+
+pub fn Registry.clear_preference(edit self) {
+  claim @preferred is none
+  claim identical(@ellipsoids, old @ellipsoids) and identical(@links, old @links)
+
+  @preferred = none
 }
 
 // Whether a shift was registered between these two systems, in either direction.
@@ -68,6 +92,7 @@ pub fn Registry.register(edit self, from: System, to: System, shift: Shift)
       and not (old self).has_shift(from, to))
 
   claim if fails { identical(self, old self) }
+  claim identical(@preferred, old @preferred)
   claim if succeeds {
     every a: System, b: System {
       @has_shift(a, b)
