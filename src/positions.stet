@@ -155,7 +155,7 @@ pub fn Centered.to_geographic(self, limit: Limit = default_limit) -> Geographic
   geographic(@system, latitude, longitude, height)
 }
 
-// Returns the same point in another system, by the chain with the fewest shifts.
+// Returns the same point in another system, by the chain that `shifts.chain` gives.
 pub fn Centered.in_system(self, system: System, shifts: Registry) -> Centered
     fails NotConnected | Overflow {
   claim if succeeds { identical(result.system, system) }

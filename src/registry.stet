@@ -135,9 +135,34 @@ pub spec fn Registry.connects(self, from: System, to: System) -> Bool {
   any chain: List<System> { @is_chain(chain, from, to) }
 }
 
-// Returns the systems along the chain with the fewest shifts, including both ends. The chain for
-// the other direction is its reverse, even if several are as short.
+// Returns the systems along the chain with the fewest shifts, including both ends. If several are
+// as short, it's one that passes through the preferred system, if any does. The chain for the other
+// direction is always its reverse.
 pub fn Registry.chain(self, from: System, to: System) -> List<System> fails NotConnected {
+  claim never panics
+  claim terminates
+  claim if fails NotConnected(report) { identical(report.from, from) and identical(report.to, to) }
+  claim if succeeds { @is_chain(result, from, to) }
+  claim every other: List<System> {
+    if @is_chain(other, from, to) { succeeds and result.size <= other.size }
+  }
+
+  usual = @usual_chain(from, to)
+  via = @preferred else return usual
+  if via == from or via == to { return usual }
+
+  // Only a neighbor of both ends can tie with a chain this short. Searching for any other system
+  // could go through the whole registry.
+  if usual.size <= 3 and not (@has_shift(from, via) and @has_shift(via, to)) { return usual }
+
+  first = @usual_chain(from, via) catch NotConnected(_) { return usual }
+  second = @usual_chain(via, to) catch NotConnected(_) { return usual }
+  if first.size + second.size - 1 > usual.size { return usual }
+  first + second[1..]
+}
+
+// The chain that's used when no system is preferred.
+fn Registry.usual_chain(self, from: System, to: System) -> List<System> fails NotConnected {
   claim never panics
   claim terminates
   claim if fails NotConnected(report) { identical(report.from, from) and identical(report.to, to) }

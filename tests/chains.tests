@@ -60,6 +60,29 @@ test "a shift that conflicts or is invalid is refused, and leaves nothing behind
   expect registry.register(a, system("c", 2.0), Shift {}) succeeds
 }
 
+test "a preference doesn't make a chain longer" {
+  (pairs, chain) = each(
+    ("ap pz az", "az"),
+    ("ab bz ap pq qz", "abz"),
+    ("ab bc cz ap pq qr rz", "abcz"),
+    ("ab bc cz bp", "abcz"),
+    ("ab bc cz pq", "abcz"),
+  )
+
+  var registry = registry_of(pairs.words().list())
+  registry.prefer(system("p"))
+  expect letters(registry, "a", "z") == chain
+}
+
+test "each side of the preferred system breaks its own tie" {
+  var registry = registry_of(["xb", "xc", "cp", "bp", "pz"])
+  expect letters(registry, "x", "z") == "xbpz"
+  expect letters(registry, "x", "p") == "xcp"
+  registry.prefer(system("p"))
+  expect letters(registry, "x", "z") == "xcpz"
+  expect letters(registry, "z", "x") == "zpcx"
+}
+
 type Node = Int where 0 <= it < 7
 
 // From `start`, takes the earliest registered shift that leads nearer to `goal`, until it's there.
@@ -107,6 +130,33 @@ test "chains are as short as Floyd and Warshall say, and earlier shifts win a ti
           way = earliest_way(neighbors, hops, a, b)
           expect registry.chain(from, to) == way.map(node => systems[node])
         }
+      }
+    }
+  }
+}
+
+test "a preference picks among the shortest chains, and otherwise changes nothing" (
+  pairs: List<(Node, Node)>,
+) {
+  systems = List.filled_by(7, node => system("{node}"))
+  var plain = Registry()
+  for (a, b) in pairs {
+    plain.register(systems[a], systems[b], Shift {}) catch Conflict(_) {}
+  }
+
+  var registry = copy plain
+  for via in systems + [system("0", 2.0), system("unregistered")] {
+    registry.prefer(via)
+    for from in systems {
+      for to in systems {
+        usual = plain.chain(from, to) catch NotConnected(report) {
+          expect registry.chain(from, to) fails report
+          continue
+        }
+
+        through = (plain.chain(from, via) + plain.chain(via, to)[1..]) catch _ { List<System>() }
+        expect registry.chain(from, to) == if through.size == usual.size { through } else { usual }
+        expect registry.chain(to, from) == registry.chain(from, to).reversed()
       }
     }
   }

@@ -116,7 +116,10 @@ fn hop(links: [Link], point: Centered, to: System) -> Centered {
   panic("a chain only has registered steps")
 }
 
-test "a position ends up where hopping along its chain takes it" (links: List<Link>) {
+test "a position ends up where hopping along its chain takes it" (
+  links: List<Link>,
+  preferred: Node?,
+) {
   systems = List.filled_by(7, node => system("{node}"))
   var registry = Registry()
   for link in links {
@@ -124,6 +127,7 @@ test "a position ends up where hopping along its chain takes it" (links: List<Li
     registry.register(systems[link.from], systems[link.to], link.shift()) catch Conflict(_) {}
   }
 
+  if preferred is some(node) { registry.prefer(systems[node]) }
   for from in systems {
     for to in systems {
       chain = registry.chain(from, to) catch NotConnected(_) { continue }
@@ -170,6 +174,11 @@ test "points go to, from and through a hub quickly, however many other systems i
   (early, late) = (system("Amersfoort"), system("Zanderij"))
   registry.register(early, hub, Shift { translation: [1.0, 0.0, 0.0] })
   registry.register(late, hub, Shift { translation: [5.0, 0.0, 0.0] })
+
+  // Nor does a preference slow them, whether or not it's on the way.
+  registry.register(system("EPSG:9999"), system("Remote"), Shift {})
+  preferred = each("", "WGS 84", "Remote")
+  if preferred != "" { registry.prefer(system(preferred)) }
 
   for (from, to, step) in [(early, hub, 1.0), (late, hub, 5.0), (late, early, 4.0)] {
     for x in 0..10_000 {
