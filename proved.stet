@@ -78,4 +78,39 @@ pub proof fn way_back_is_the_reverse(shifts: Registry, from: System, to: System)
   claim if shifts.chain(from, to) returns out and shifts.chain(to, from) returns back {
     back == out.reversed()
   }
+
+  registry.chain_reverses(shifts, from, to)
+}
+
+spec fn preferring(shifts: Registry, system: System?) -> Registry {
+  var changed = shifts
+  if system is some(via) { changed.prefer(via) } else { changed.clear_preference() }
+  changed
+}
+
+// Setting, replacing or clearing a preference leaves the same systems connected.
+pub proof fn preference_keeps_connections(
+  shifts: Registry,
+  preferred: System?,
+  from: System,
+  to: System,
+) {
+  claim (preferring(shifts, preferred).chain(from, to) succeeds)
+    == (shifts.chain(from, to) succeeds)
+}
+
+// A chain that doesn't pass through the preferred system on its way is the one with no preference.
+// One that does is made of two of those.
+pub proof fn preference_joins_the_usual_chains(shifts: Registry, from: System, to: System) {
+  spec plain = preferring(shifts, none)
+
+  claim if shifts.chain(from, to) returns chain {
+    if shifts.preferred is some(via) and via != from and via != to and chain.has(via) {
+      if plain.chain(from, via) returns there and plain.chain(via, to) returns onward {
+        identical(chain, there + onward[1..])
+      }
+    } else {
+      if plain.chain(from, to) returns usual { identical(chain, usual) }
+    }
+  }
 }

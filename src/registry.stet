@@ -1,5 +1,7 @@
 // The shifts that a user has registered, and the chains that they form.
 
+part registry_proof
+
 import vectors { Vec3 }
 import ./failures { Invalid }
 import ./routes { Links }
@@ -147,7 +149,27 @@ pub fn Registry.chain(self, from: System, to: System) -> List<System> fails NotC
     if @is_chain(other, from, to) { succeeds and result.size <= other.size }
   }
 
-  usual = @usual_chain(from, to)
+  // If a chain that's as short passes through the preferred system, so does this one.
+  claim if succeeds and @preferred is some(via) {
+    every other: List<System> {
+      if @is_chain(other, from, to) and other.size == result.size and other.has(via) {
+        result.has(via)
+      }
+    }
+  }
+
+  // It's then the usual chain to that system and on from it. Otherwise it's the usual one.
+  claim if succeeds {
+    if @preferred is some(via) and via != from and via != to and result.has(via) {
+      @usual_chain(from, via) is some(there)
+        and @usual_chain(via, to) is some(onward)
+        and identical(result, there + onward[1..])
+    } else {
+      identical(some(result), @usual_chain(from, to))
+    }
+  }
+
+  usual = @usual_chain(from, to) else fail NotConnected { from, to }
   via = @preferred else return usual
   if via == from or via == to { return usual }
 
@@ -155,20 +177,24 @@ pub fn Registry.chain(self, from: System, to: System) -> List<System> fails NotC
   // could go through the whole registry.
   if usual.size <= 3 and not (@has_shift(from, via) and @has_shift(via, to)) { return usual }
 
-  first = @usual_chain(from, via) catch NotConnected(_) { return usual }
-  second = @usual_chain(via, to) catch NotConnected(_) { return usual }
+  // A chain that passes through it splits there into two, and the usual ones are no longer.
+  prove every other: List<System> {
+    if @is_chain(other, from, to) and other.find(via) is some(at) {
+      @is_chain(other[..at + 1], from, via) and @is_chain(other[at..], via, to)
+    }
+  }
+
+  first = @usual_chain(from, via) else return usual
+  second = @usual_chain(via, to) else return usual
   if first.size + second.size - 1 > usual.size { return usual }
   first + second[1..]
 }
 
-// The chain that's used when no system is preferred.
-fn Registry.usual_chain(self, from: System, to: System) -> List<System> fails NotConnected {
-  claim never panics
-  claim terminates
-  claim if fails NotConnected(report) { identical(report.from, from) and identical(report.to, to) }
-  claim if succeeds { @is_chain(result, from, to) }
+// The chain that's used when no system is preferred, or none if there's no chain.
+fn Registry.usual_chain(self, from: System, to: System) -> List<System>? {
+  claim if result is some(found) { @is_chain(found, from, to) }
   claim every other: List<System> {
-    if @is_chain(other, from, to) { succeeds and result.size <= other.size }
+    if @is_chain(other, from, to) { result is some(found) and found.size <= other.size }
   }
 
   if from == to { return [from] }
@@ -180,8 +206,8 @@ fn Registry.usual_chain(self, from: System, to: System) -> List<System> fails No
     }
   }
 
-  if not (@knows(from) and @knows(to)) { fail NotConnected { from, to } }
-  names = routes.shortest(@links, from.name, to.name) else fail NotConnected { from, to }
+  if not (@knows(from) and @knows(to)) { return none }
+  names = try routes.shortest(@links, from.name, to.name)
   prove every i in 0..names.size { @links.has(names[i]) } by { cases i == 0 }
   chain = names.map(name => System { name, ellipsoid: @ellipsoids[name] })
   prove every i in 0..chain.size { chain[i].name == names[i] and @knows(chain[i]) }
