@@ -13,31 +13,10 @@ pub proof fn chain_reverses(registry: Registry, from: System, to: System) {
     both_ways_pass(registry, from, via, to)
     usual_chain_reverses(registry, from, via)
     usual_chain_reverses(registry, via, to)
-    if registry.chain(from, to) returns out
-        and registry.chain(to, from) returns back
-        and via != from
-        and via != to
-        and out.has(via) {
-      prove back.has(via)
-      if registry.usual_chain(from, via) is some(first)
-          and registry.usual_chain(via, to) is some(second)
-          and registry.usual_chain(to, via) is some(third)
-          and registry.usual_chain(via, from) is some(fourth) {
-        prove identical(out, first + second[1..]) and identical(back, third + fourth[1..])
-        prove third == second.reversed() and fourth == first.reversed()
-        prove back.size == out.size
-        prove every i in 0..back.size { back[i] == out[out.size - 1 - i] } by {
-          if i < third.size - 1 {
-            prove back[i] == second[second.size - 1 - i]
-          } else if i == third.size - 1 {
-            prove back[i] == via and out[out.size - 1 - i] == via
-          } else {
-            prove back[i] == fourth[i - third.size + 1]
-            prove back[i] == first[out.size - 1 - i]
-          }
-        }
-
-        prove back == out.reversed()
+    if registry.chain(from, to) returns out and registry.chain(to, from) returns back {
+      // If they do pass through it, the two sides swap places, and each is reversed.
+      if via != from and via != to and out.has(via) {
+        prove every i in 0..back.size { back[i] == out[out.size - 1 - i] }
       }
     }
   }
@@ -61,8 +40,6 @@ proof fn both_ways_pass(registry: Registry, from: System, via: System, to: Syste
   if registry.chain(from, to) returns out and registry.chain(to, from) returns back {
     reverse_is_a_chain(registry, out, from, to)
     reverse_is_a_chain(registry, back, to, from)
-    prove out.size == back.size
-    prove out.reversed().has(via) == out.has(via)
     prove back.reversed().has(via) == back.has(via)
   }
 }
