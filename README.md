@@ -53,6 +53,7 @@ Angles are in degrees, and lengths are in the unit of the radius. Bearings and a
 | `start.set_out(bearing, distance)` | The Waypoint that's reached along the geodesic. |
 | `Registry()`, `shifts.register(from, to, shift)` | A set of shifts. Each works in both directions. |
 | `shifts.chain(from, to)` | The systems along the chain with the fewest shifts. |
+| `shifts.prefer(system)`, `shifts.clear_preference()` | Sets or clears the system that wins a tie between chains. `shifts.preferred` is that system, or none. |
 
 A comparison is made in the system of the observer, origin or start. Within one system, you can leave out its `shifts`.
 
@@ -79,6 +80,43 @@ A position that goes to another form or system and back is where it was, to with
 "Vincenty" here means his iteration. His series are only accurate on a nearly round globe, so the package works out the integrals that they stand for, which are accurate on any.
 
 Expect `NotSettled` from `geodesic_to` for points that are nearly opposite, where that iteration doesn't converge. It doesn't fall back to another method, so use `route_to` for those. On the Earth, that's within about a degree of the antipode. The region grows with the flattening: it took in under 1% of sampled pairs at 0.1 (about Saturn's), 16% at 0.5 and 60% at 0.9. Above about 0.97, even two neighbors on the equator need a higher limit. Distances that do settle stay accurate on such globes.
+
+## Preferring a system
+Old systems often have shifts to both WGS 84 and ETRS89, and the two ways can land meters apart. The order of registration decides between them, unless you prefer a system:
+
+```stet
+import geo/ellipsoid { Ellipsoid, Registry, Shift, System }
+
+fn main() {
+  wgs84 = System("WGS 84", Ellipsoid(6378137.0, 1.0 / 298.257223563))
+  etrs89 = System("ETRS89", Ellipsoid(6378137.0, 1.0 / 298.257222101))
+  ed50 = System("ED50", Ellipsoid(6378388.0, 1.0 / 297.0))
+  osgb36 = System("OSGB36", Ellipsoid(6377563.396, 1.0 / 299.3249646))
+
+  var shifts = Registry()
+  shifts.register(ed50, wgs84, Shift { translation: [-87.0, -98.0, -121.0] })
+  shifts.register(osgb36, wgs84, Shift { translation: [375.0, -111.0, 431.0] })
+  shifts.register(ed50, etrs89, Shift { translation: [-84.0, -97.0, -117.0] })
+  shifts.register(osgb36, etrs89, Shift { translation: [371.0, -112.0, 434.0] })
+  Console.print(shifts.chain(ed50, osgb36).map(system => system.name).join(", "))
+
+  shifts.prefer(etrs89)
+  Console.print(shifts.chain(ed50, osgb36).map(system => system.name).join(", "))
+}
+```
+
+That prints:
+
+    ED50, WGS 84, OSGB36
+    ED50, ETRS89, OSGB36
+
+If one of the shortest chains passes through the preferred system, every conversion and comparison goes through it: by the usual chain to it, and then by the usual chain from it. Otherwise, or if it's one of the two ends, the chain is the usual one, as with no preference.
+
+**A preference never makes a chain longer.** If you also registered a shift straight from ED50 to OSGB36, that would be used. To go through ETRS89 anyway, convert to it first, as in `position.in_system(etrs89, shifts).in_system(osgb36, shifts)`.
+
+A new registry has no preference, and a later one replaces an earlier one. You may prefer any system at any time, even before it has a shift. That doesn't register it or take its name, and both its name and its ellipsoid have to match.
+
+With a preference, a chain takes up to three searches. One of three shifts or more can then take time for every registered shift, even if its ends are close together.
 
 ## Routes and waypoints
 ```stet
@@ -124,7 +162,9 @@ That prints:
 ## What's proved
 **Systems and shifts**
 - No call converts or compares across two systems unless registered shifts connect them, and none fails with `NotConnected` if they do.
-- A chain is made of registered shifts, no chain is shorter, and the way back is its reverse. The search for it always ends, and never panics. Which chain wins a tie is only tested.
+- A chain is made of registered shifts, no chain is shorter, and the way back is its reverse. The search for it always ends, and never panics. All of that holds whatever is preferred.
+- If one of the shortest chains passes through the preferred system on its way, the chain is the one with no preference to that system, and then the one from it. Otherwise it's the one with no preference. Which chain wins a tie when there's no preference is only tested.
+- A new registry has no preference. Setting or clearing one changes no shift, takes no name and leaves the same systems connected. Registering a shift leaves the preference as it was.
 - Every call that crosses between systems takes the position through each shift of that chain, once and in order. The arithmetic of a single shift, and that its inverse undoes it, are only tested.
 - Registering a shift links that pair of systems and no other. The link holds the shift that was given in that direction, and its inverse in the other. Earlier shifts keep their numbers, and a refused one changes nothing.
 
@@ -163,7 +203,7 @@ All of the trigonometry, and so the accuracy of every number:
 - A view's range, elevation and azimuth lead back to its point.
 - Distances on the Earth agree with Vincenty's series to 0.1 mm. On flatter globes, they and their bearings agree with a simulated bead that slides over the surface, and no sampled detour is shorter. On a globe as flat as a coin, they agree with straight lines across its faces and over its rim.
 - Routes and waypoints agree with the bead too, even between nearly opposite points. No sampled detour is shorter than a route, a tie sets out northward, and routes agree with `geodesic_to` and with the straight lines on a coin.
-- Every pair has a route at the default limit. Up to flattening 0.9, setting out from a waypoint arrives within 1e-12 of the radius of the route's end.
+- Every pair has a route at the default limit. Up to flattening 0.9, and for a radius above about 1e-312, setting out from a waypoint arrives within 1e-12 of the radius of the route's end.
 - A waypoint within the axis's tolerance is a pole, with its bearing as on longitude 0.
 - Ordinary input gets an answer. No proof says which iterations settle, or that `Overflow` is kept for lengths near the largest float.
 - Extreme floats give an answer or a failure, and not a panic or a hang. The loop that integrates along a geodesic isn't proved to end.
