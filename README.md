@@ -160,33 +160,35 @@ That prints:
 **Accuracy.** Up to a flattening of 0.9, no way is shorter than a route by more than 1e-11 of the radius, and setting out from any of its waypoints for the distance that's left arrives within that of its end. That takes a radius above about 1e-312, since smaller floats have too few digits. Flatter globes have routes too, but waypoints lose digits there. For each radius traveled, one can be off by about 1e-15 / (1 - flattening) of the radius, as well as the axis's tolerance and what a latitude loses.
 
 ## What's proved
+The proofs cover which shifts are used, when a call is refused and what a result says about itself. They don't cover the arithmetic, so that a position, a distance or a bearing is accurate is only tested.
+
 **Systems and shifts**
 - No call converts or compares across two systems unless registered shifts connect them, and none fails with `NotConnected` if they do.
-- A chain is made of registered shifts, no chain is shorter, and the way back is its reverse. The search for it always ends, and never panics. All of that holds whatever is preferred.
-- If one of the shortest chains passes through the preferred system on its way, the chain is the one with no preference to that system, and then the one from it. Otherwise it's the one with no preference. Which chain wins a tie when there's no preference is only tested.
+- Whatever you prefer, a chain is made of registered shifts, no chain is shorter, and the way back is its reverse. Finding a chain never hangs or panics. How long it takes isn't proved.
+- If one of the shortest chains passes through the preferred system between its ends, the chain is the usual one to that system, and then the usual one from it. Otherwise it's the usual one, as with no preference. Which chain is the usual one, when several tie, is only tested.
 - A new registry has no preference. Setting or clearing one changes no shift, takes no name and leaves the same systems connected. Registering a shift leaves the preference as it was.
-- Every call that crosses between systems takes the position through each shift of that chain, once and in order. The arithmetic of a single shift, and that its inverse undoes it, are only tested.
-- Registering a shift links that pair of systems and no other. The link holds the shift that was given in that direction, and its inverse in the other. Earlier shifts keep their numbers, and a refused one changes nothing.
+- Every call that crosses between systems takes the position through each shift of the chain that `shifts.chain` gives, once and in order.
+- Registering a shift links that pair of systems and no other, by your shift one way and its inverse the other. That the inverse undoes it is only tested. Earlier shifts stay as they were, and a refused one changes nothing.
 
 **Iterations**
-- `to_geographic`, a Geographic's `in_system` and `geodesic_to` fail with `NotSettled` exactly when one of their iterations doesn't settle. Each iteration gets the limit that you passed, and is never tried again.
-- Each of those iterations takes no more steps than its limit, and only gives up once it has taken them all and none has settled. Settled means that the value is finite, and that another step would move it by at most 1 part in 10^13.
-- `route_to`, `set_out`, `waypoint_at` and `waypoints` also fail with `NotSettled` exactly when one of their iterations doesn't settle, and each gets the limit that you passed. They search between two bounds, and there settled means a miss of at most 1e-13. A search takes no more steps than its limit, and only gives up once it has taken them all and none has come within 1e-15.
-- A route is only returned after its search has settled, unless it runs along a meridian. So is a waypoint, except at distance 0 and at a route's end. That the miss is the relative error in longitude or distance is only tested.
-- A geodesic is only returned after its iteration has settled. So is a latitude, except within the polar axis's tolerance or in the equator's plane, where it has a formula. The steps themselves, and the arithmetic that turns a settled value into an answer, are only tested.
+- A call fails with `NotSettled` exactly when one of its iterations gives up. Each gets the limit that you passed, and keeps to it.
+- You only get a geodesic, a latitude, a route or a waypoint after its iteration has settled, unless it needs none. Those that need none are a latitude within the polar axis's tolerance or in the equator's plane, a route along a meridian, and a waypoint at distance 0 or at a route's end.
+- For a latitude or `geodesic_to`, settled means that the iteration's value is finite, and that another step would move it by at most 1 part in 10^13. It only gives up once it has taken every step that's allowed, and none has settled.
+- For a route or a waypoint, settled means that the iteration's own measure of its error is at most 1e-13. It only gives up once it has taken every step that's allowed, and none has brought that down to 1e-15. That it's the true relative error, in longitude or distance, is only tested.
 
 **Results**
-- A position at latitude 90 or -90 has longitude 0, and so does one that's converted from x = y = 0.
-- Centered coordinates within the axis's tolerance convert to longitude 0 and latitude 90, or -90 if z is negative. That points farther out keep their longitude is only tested.
-- No position is too deep, and one whose depth reaches the axis has longitude 0. A finite height is only refused if it's too deep. The formulas that say which heights those are, with their tolerance, are only tested.
-- Any position's own latitude, longitude and height are accepted, and make an equal position.
 - Each result carries the system that it was asked for in.
+- A position at latitude 90 or -90 has longitude 0, and so does one whose depth reaches the axis.
+- Centered coordinates on the axis, or within its tolerance, convert to longitude 0 and latitude 90, or -90 if z is negative. That points farther out keep their longitude is only tested.
+- No position is too deep, and a finite height is only refused if it's too deep. The formulas for which heights are too deep, and which reach the axis, are only tested.
+- Any position's own latitude, longitude and height are accepted, and make an equal position.
 
 **Routes and waypoints**
 - A bearing, a distance or a spacing is `Invalid` exactly when it's outside the ranges above, and the failure says which.
-- A waypoint is at height 0, and has the distance that was asked for. Setting out for distance 0 gives exactly the start's latitude and longitude.
+- A waypoint is at height 0, and its `distance` is the one that you asked for. Setting out for distance 0 gives exactly the start's latitude and longitude.
 - A route's first and last waypoints have exactly the start's and the shifted target's latitude and longitude, and its initial and final bearings.
-- A route's length divided by its number of legs is never more than the spacing, and with fewer legs it would be. The waypoints are the route's own at each multiple of that length, in order. Where on the globe those are is only tested.
+- A route's length divided by its number of legs is never more than the spacing, and with fewer legs it would be. The list holds the start, and then what `waypoint_at` gives for the end of each leg, in order.
+- That a route is the shortest way, and that its waypoints lie along it, are only tested.
 
 ## What's checked on every call
 The prover can't follow trigonometry, so these hold because the code tests its own answer. What's proved is that no result gets past the test.
