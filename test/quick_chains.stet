@@ -1,0 +1,127 @@
+// Times short chains in a large registry against the same ones in a small registry. It's a script
+// because a test's clock is simulated.
+
+import ellipsoid { Centered, Ellipsoid, Geographic, Registry, Shift, System }
+
+const old_systems = 1000
+
+fn system(name: Str) -> System { System(name, Ellipsoid(6378137.0, 1.0 / 298.257223563)) }
+
+fn link(edit shifts: Registry, from: Str, to: Str) {
+  shifts.register(system(from), system(to), Shift { translation: [1.0, 2.0, 3.0] })
+}
+
+// Two registries that differ only in how many old systems they have.
+data Registries { small: Registry, large: Registry }
+
+fn Registries.prefer(edit self, name: Str) {
+  @small.prefer(system(name))
+  @large.prefer(system(name))
+}
+
+fn microseconds<E>(shifts: Registry, call: fn(Registry) -> Bool fails E) -> Int fails E {
+  start = Clock.monotonic_micros()
+  for _ in 0..200 {
+    if not call(shifts) { panic("a timed call gave the wrong answer") }
+  }
+
+  Clock.monotonic_micros() - start
+}
+
+// Whether a call takes at most twice as long in the large registry. Other work on the machine can
+// only add time, so each side is judged by its best run.
+fn Registries.is_quick<E>(self, call: fn(Registry) -> Bool fails E) -> Bool fails E {
+  var in_small = microseconds(@small, call), in_large = microseconds(@large, call)
+  for _ in 0..100 {
+    if in_large <= 2 * in_small { return true }
+    in_small = min(in_small, microseconds(@small, call))
+    in_large = min(in_large, microseconds(@large, call))
+  }
+
+  Log.line("200 calls took {in_large} microseconds, against {in_small} in a small registry")
+  false
+}
+
+// Checks that this is the chain between its ends, that it moves a point by `steps` translations,
+// and that it's quick, in both directions.
+fn Registries.check(self, names: [Str], steps: F64) {
+  chain = names.map(name => system(name))
+  (from, to) = (chain[0], chain[chain.size - 1])
+  if @large.chain(from, to) != chain or @large.chain(to, from) != chain.reversed() {
+    panic("the chain isn't {names}")
+  }
+
+  start = Centered(from, 4000000.0, 100000.0, 4950000.0)
+  end = Centered(to, start.x + steps, start.y + 2.0 * steps, start.z + 3.0 * steps)
+  for (given, wanted) in [(start, end), (end, start)] {
+    if not @is_quick(shifts => given.in_system(wanted.system, shifts) == wanted) {
+      panic("{given.system.name} to {wanted.system.name} is slow")
+    }
+  }
+}
+
+// Registers each old system to each of `hubs`, in the large registry alone, and then the pairs.
+fn registries(hubs: [Str], pairs: [(Str, Str)]) -> Registries {
+  var small = Registry(), large = Registry()
+  for code in 0..old_systems {
+    for hub in hubs { link(edit large, "Old {code}", hub) }
+  }
+
+  for (from, to) in pairs {
+    link(edit small, from, to)
+    link(edit large, from, to)
+  }
+
+  Registries { small, large }
+}
+
+fn check_from_one_hub_through_another() {
+  both = registries(
+    ["WGS 84", "ETRS89"],
+    [("ETRS89", "WGS 84"), ("Tokyo", "WGS 84"), ("Adindan", "WGS 84")],
+  )
+
+  both.check(["ETRS89", "WGS 84", "Tokyo"], 0.0)
+  both.check(["ETRS89", "WGS 84", "Adindan"], 0.0)
+}
+
+fn check_ending_at_a_hub() {
+  var both = registries(["WGS 84"], [("ED50", "WGS 84"), ("Harbor", "ED50"), ("Yard", "ED50")])
+  both.check(["Yard", "ED50", "WGS 84"], 2.0)
+
+  observer = Geographic(system("WGS 84"), 51.0, 1.0)
+  target = Geographic(system("Yard"), 52.0, 2.0)
+  view = observer.look_at(target, both.small)
+  if not both.is_quick(shifts => observer.look_at(target, shifts) == view) {
+    panic("looking at Yard from WGS 84 is slow")
+  }
+
+  both.prefer("ED50")
+  both.check(["Yard", "ED50", "WGS 84"], 2.0)
+}
+
+fn check_ties_from_a_hub() {
+  var both = registries(
+    ["WGS 84", "ETRS89"],
+    [
+      ("ETRS89", "WGS 84"),
+      ("ETRS89", "ITRF"),
+      ("Tokyo", "ITRF"),
+      ("Tokyo", "WGS 84"),
+      ("Adindan", "ITRF"),
+      ("Adindan", "WGS 84"),
+    ],
+  )
+
+  both.check(["ETRS89", "WGS 84", "Tokyo"], 0.0)
+  both.check(["ETRS89", "ITRF", "Adindan"], 0.0)
+  both.prefer("ITRF")
+  both.check(["ETRS89", "ITRF", "Tokyo"], 0.0)
+  both.check(["ETRS89", "ITRF", "Adindan"], 0.0)
+}
+
+fn main() {
+  check_from_one_hub_through_another()
+  check_ending_at_a_hub()
+  check_ties_from_a_hub()
+}
