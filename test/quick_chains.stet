@@ -1,7 +1,10 @@
 // Times short chains in a large registry against the same ones in a small registry. It's a script
 // because a test's clock is simulated.
 
-import ellipsoid { Centered, Ellipsoid, Geographic, Registry, Shift, System }
+import ellipsoid {
+  Centered, Conflict, Ellipsoid, Geographic, NotConnected, Registry, Shift, System,
+}
+import random
 
 const old_systems = 1000
 
@@ -120,8 +123,66 @@ fn check_ties_from_a_hub() {
   both.check(["ETRS89", "ITRF", "Adindan"], 0.0)
 }
 
+// Names that sort on both sides of the old systems', and the last of those.
+const drawn_names: List<Text> = ["A", "B", "C", "D", "Old 999", "W", "X", "Y", "Z"]
+
+// Draws shifts in any order. A system that gets one to the last old system is a hub, since in the
+// large registry it gets one to each of them.
+fn draw_registries(seed: Int) -> Registries {
+  var rng = random.new(seed), both = Registries { small: Registry(), large: Registry() }
+  for _ in 0..rng.between(6, 16) {
+    [from, to] = rng.sample(drawn_names, 2) else panic("two were drawn")
+    link(edit both.small, from, to) catch Conflict(_) { continue }
+    if from == "Old 999" or to == "Old 999" {
+      hub = if from == "Old 999" { to } else { from }
+      for code in 0..old_systems - 1 { link(edit both.large, "Old {code}", hub) }
+    }
+
+    link(edit both.large, from, to)
+  }
+
+  both
+}
+
+// Whether README.md says that this chain is quick.
+fn is_promised(shifts: Registry, chain: [System]) -> Bool {
+  (from, to) = (chain[0], chain[chain.size - 1])
+  match chain.size - 1 {
+    0 | 1 => true
+    2 => not (is_hub(shifts, from) and is_hub(shifts, to))
+    else => false
+  }
+}
+
+fn is_hub(shifts: Registry, candidate: System) -> Bool {
+  shifts.has_shift(candidate, system("Old 999"))
+}
+
+fn check_promised_chains(both: Registries, seed: Int) {
+  systems = drawn_names.map(name => system(name))
+  for from in systems {
+    for to in systems {
+      chain = both.small.chain(from, to) catch NotConnected(_) { continue }
+      if not is_promised(both.small, chain) { continue }
+      if not both.is_quick(shifts => shifts.chain(from, to).size == chain.size) {
+        Log.line("seed {seed}: {chain.map(step => step.name)}")
+        panic("a chain that should be quick is slow")
+      }
+    }
+  }
+}
+
 fn main() {
   check_from_one_hub_through_another()
   check_ending_at_a_hub()
   check_ties_from_a_hub()
+
+  for seed in 0..50 {
+    var both = draw_registries(seed)
+    check_promised_chains(both, seed)
+    for name in drawn_names {
+      both.prefer(name)
+      check_promised_chains(both, seed)
+    }
+  }
 }
