@@ -37,6 +37,8 @@
 14. Whatever I prefer, the chain for the way back is the reverse of the way out.
 15. A preference never changes which systems are connected.
 16. Every call that crosses between systems uses the chain that I'm told when I ask.
+17. A chain of two shifts, with an end that has few shifts, is about as quick in a large registry as
+    in a small one, whatever the names, the order of registration and my preference.
 
 ## Other rules
 - A longitude may be any finite number. It's stored above -180 and up to 180.

@@ -59,7 +59,11 @@ A comparison is made in the system of the observer, origin or start. Within one 
 
 A `Shift` is a seven-parameter Helmert transformation of the centered coordinates, and works both ways. It has a `translation`, `rotation_arcseconds` and `scale_ppm`, all zero by default. Rotations have the "position vector" signs, so negate any that are published as "coordinate frame". The three angles make one true rotation, about the axis that they form, where published shifts assume a small-angle matrix. On the Earth, the two differ by up to 2 mm for a turn of 5 arcseconds, 3 cm for 20 and 27 cm for 60.
 
-Each call searches for its chain anew. A direct shift, or two through a hub such as WGS 84, takes no longer in a large registry. A longer chain can take time for every registered shift, so to move millions of points along one, register just its shifts.
+Each call searches for its chain anew. These chains are about as quick in a large registry as in a small one, whatever you prefer, where a hub is a system with many shifts, such as WGS 84:
+- A direct shift.
+- Two shifts, unless both ends are hubs. They take time for each shift of the end that has fewer.
+
+Any other chain can take time for every registered shift, so to move millions of points along one, register just its shifts.
 
 When a conversion works out a latitude and longitude, a point counts as on the polar axis if it's within 1e-14 of the radius from it, or of its distance from the center if that's greater. On the Earth's surface, that's 64 nanometers. It gets longitude 0 and a latitude of exactly 90, or -90 south of the equator's plane. So up to a flattening of 0.9, a pole comes back as a pole from a system that's placed nearby or a frame on the surface. A frame as far away as the Moon can still lose it, and so can a shift of almost exactly the tolerance, if it's within only the other system's. Centered and local coordinates are never adjusted, and nor is a latitude and longitude that you give for a point near the axis.
 

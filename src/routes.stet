@@ -54,6 +54,11 @@ fn route_back(links: Links, start: Text, goal: Text) -> List<Text>? {
     if is_route(links, other, goal, start) { result is some(route) and route.size <= other.size }
   }
 
+  // The search would find the same routes, but for two links it goes through all of the start's.
+  if start == goal { return [goal] }
+  if links.get(start)?.has(goal) else false { return [goal, start] }
+  if first_between(links, start, goal) is some(middle) { return [goal, middle, start] }
+
   visits = search(links, start, goal)
   prove every other: List<Text> {
     if is_route(links, other, goal, start) { is_within(visits, goal, other.size - 1) }
@@ -74,6 +79,36 @@ fn route_back(links: Links, start: Text, goal: Text) -> List<Text>? {
   }
 
   route
+}
+
+// Of the names that are linked to both ends, returns the one that was linked to `start` first. It
+// only goes through the links of the end that has fewer, since the other may be a hub.
+fn first_between(links: Links, start: Text, goal: Text) -> Text? {
+  claim if result is some(middle) {
+    is_linked(links, start, middle) and is_linked(links, goal, middle)
+  }
+
+  claim every other: Text {
+    if is_linked(links, start, other) and is_linked(links, goal, other) { result is not none }
+  }
+
+  from_start = try links.get(start)
+  from_goal = try links.get(goal)
+  if from_start.size <= from_goal.size {
+    for name, _ in from_start {
+      if from_goal.has(name) { return name }
+    }
+
+    return none
+  }
+
+  var first = from_start.size
+  for name, _ in from_goal {
+    if from_start.position(name) is some(at) { first = min(first, at) }
+  }
+
+  if first == from_start.size { return none }
+  from_start.key_at(first)
 }
 
 // Visits the names breadth first, a whole level at a time, until one is linked to `goal` or there
