@@ -31,18 +31,20 @@ fn microseconds<E>(shifts: Registry, call: fn(Registry) -> Bool fails E) -> Int 
   Clock.monotonic_micros() - start
 }
 
-// Whether a call takes at most twice as long in the large registry. Other work on the machine can
-// only add time, so each side is judged by its best run.
+// Whether a call takes at most about twice as long in the large registry. Timing the same work can
+// be off by a factor of two, so the bar is four, and the rounds vote. Going through the old systems
+// takes a hundred times as long.
 fn Registries.is_quick<E>(self, call: fn(Registry) -> Bool fails E) -> Bool fails E {
-  var in_small = microseconds(@small, call), in_large = microseconds(@large, call)
-  for _ in 0..100 {
-    if in_large <= 2 * in_small { return true }
-    in_small = min(in_small, microseconds(@small, call))
-    in_large = min(in_large, microseconds(@large, call))
+  var lead = 0
+  loop {
+    (in_small, in_large) = (microseconds(@small, call), microseconds(@large, call))
+    lead += if in_large <= 4 * in_small { 1 } else { -1 }
+    if lead == 2 { return true }
+    if lead == -200 {
+      Log.line("200 calls took {in_large} microseconds, against {in_small} in a small registry")
+      return false
+    }
   }
-
-  Log.line("200 calls took {in_large} microseconds, against {in_small} in a small registry")
-  false
 }
 
 // Checks that this is the chain between its ends, that it moves a point by `steps` translations,
