@@ -125,6 +125,26 @@ fn check_ties_from_a_hub() {
   both.check(["ETRS89", "ITRF", "Adindan"], 0.0)
 }
 
+fn check_preferences_off_a_chain_of_three() {
+  var both = registries(
+    ["WGS 84"],
+    [
+      ("ED50", "WGS 84"),
+      ("ETRS89", "WGS 84"),
+      ("Harbor", "ED50"),
+      ("Quarry", "ED50"),
+      ("Pier", "Quarry"),
+    ],
+  )
+
+  chain = ["Harbor", "ED50", "Quarry", "Pier"]
+  both.check(chain, -1.0)
+  for preferred in ["ETRS89", "WGS 84"] {
+    both.prefer(preferred)
+    both.check(chain, -1.0)
+  }
+}
+
 // Names that sort on both sides of the old systems', and the last of those.
 const drawn_names: List<Text> = ["A", "B", "C", "D", "Old 999", "W", "X", "Y", "Z"]
 
@@ -178,6 +198,7 @@ fn main() {
   check_from_one_hub_through_another()
   check_ending_at_a_hub()
   check_ties_from_a_hub()
+  check_preferences_off_a_chain_of_three()
 
   for seed in 0..50 {
     var both = draw_registries(seed)
