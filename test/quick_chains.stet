@@ -172,12 +172,19 @@ fn is_promised(shifts: Registry, chain: [System]) -> Bool {
   match chain.size - 1 {
     0 | 1 => true
     2 => not (is_hub(shifts, from) and is_hub(shifts, to))
+    3 => not is_at_a_hub(shifts, if from.name < to.name { from } else { to })
     else => false
   }
 }
 
 fn is_hub(shifts: Registry, candidate: System) -> Bool {
   shifts.has_shift(candidate, system("Old 999"))
+}
+
+// Whether it's a hub, or has a shift to one.
+fn is_at_a_hub(shifts: Registry, end: System) -> Bool {
+  is_hub(shifts, end)
+    or drawn_names.any(name => shifts.has_shift(end, system(name)) and is_hub(shifts, system(name)))
 }
 
 fn check_promised_chains(both: Registries, seed: Int) {
