@@ -39,6 +39,8 @@
 16. Every call that crosses between systems uses the chain that I'm told when I ask.
 17. A chain of two shifts, with an end that has few shifts, is about as quick in a large registry as
     in a small one, whatever the names, the order of registration and my preference.
+18. If both ends of a chain of three shifts have few shifts, my preference adds no time that grows
+    with the registry.
 
 ## Other rules
 - A longitude may be any finite number. It's stored above -180 and up to 180.

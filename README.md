@@ -62,6 +62,7 @@ A `Shift` is a seven-parameter Helmert transformation of the centered coordinate
 Each call searches for its chain anew. These chains are about as quick in a large registry as in a small one, whatever you prefer, where a hub is a system with many shifts, such as WGS 84:
 - A direct shift.
 - Two shifts, unless both ends are hubs. They take time for each shift of the end that has fewer.
+- Three shifts, unless the end whose name sorts first is a hub or has a shift to one, even one that isn't on the chain. The search starts from that end.
 
 Any other chain can take time for every registered shift, so to move millions of points along one, register just its shifts.
 
@@ -120,7 +121,7 @@ If one of the shortest chains passes through the preferred system, every convers
 
 A new registry has no preference, and a later one replaces an earlier one. You may prefer any system at any time, even before it has a shift. That doesn't register it or take its name, and both its name and its ellipsoid have to match.
 
-With a preference, a chain takes up to three searches. One of three shifts or more can then take time for every registered shift, even if its ends are close together.
+With a preference, a chain takes up to three searches. If it has three shifts and neither end is a hub, the extra ones take no longer in a large registry. One of four shifts or more can take time for every registered shift, even if it's quick with no preference.
 
 ## Routes and waypoints
 ```stet

@@ -173,9 +173,8 @@ pub fn Registry.chain(self, from: System, to: System) -> List<System> fails NotC
   via = @preferred else return usual
   if via == from or via == to { return usual }
 
-  // Only a neighbor of both ends can tie with a chain this short. Searching for any other system
-  // could go through the whole registry.
-  if usual.size <= 3 and not (@has_shift(from, via) and @has_shift(via, to)) { return usual }
+  // Searching for a system that's too far away to tie could go through the whole registry.
+  if not @may_pass_through(from, via, to, usual.size - 1) { return usual }
 
   // A chain that passes through it splits there into two, and the usual ones are no longer.
   prove every other: List<System> {
@@ -188,6 +187,29 @@ pub fn Registry.chain(self, from: System, to: System) -> List<System> fails NotC
   second = @usual_chain(via, to) else return usual
   if first.size + second.size - 1 > usual.size { return usual }
   first + second[1..]
+}
+
+// Whether `via` may be between the ends of a chain of `count` shifts. It takes no search, so past
+// three shifts any system may be.
+fn Registry.may_pass_through(self, from: System, via: System, to: System, count: Int) -> Bool {
+  claim every chain: List<System> {
+    if @is_chain(chain, from, to) and chain.size == count + 1 and chain.has(via) {
+      result or via == from or via == to
+    }
+  }
+
+  if count <= 2 { return @has_shift(from, via) and @has_shift(via, to) }
+  count > 3
+    or (@has_shift(from, via) and @share_a_neighbor(via, to))
+    or (@has_shift(via, to) and @share_a_neighbor(from, via))
+}
+
+fn Registry.share_a_neighbor(self, a: System, b: System) -> Bool {
+  claim every middle: System {
+    if @has_shift(a, middle) and @has_shift(middle, b) { result }
+  }
+
+  routes.first_between(@links, a.name, b.name) is not none
 }
 
 // The chain that's used when no system is preferred, or none if there's no chain.

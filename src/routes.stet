@@ -83,7 +83,7 @@ fn route_back(links: Links, start: Text, goal: Text) -> List<Text>? {
 
 // Of the names that are linked to both ends, returns the one that was linked to `start` first. It
 // only goes through the links of the end that has fewer, since the other may be a hub.
-fn first_between(links: Links, start: Text, goal: Text) -> Text? {
+pub fn first_between(links: Links, start: Text, goal: Text) -> Text? {
   claim if result is some(middle) {
     is_linked(links, start, middle) and is_linked(links, goal, middle)
   }
