@@ -1,7 +1,7 @@
 // A view's angles leave out what's only rounding.
 
 import ellipsoid { Ellipsoid, Geographic, Local, Registry, Shift, System }
-import ./helpers { wgs84 }
+import ./helpers { LatitudeTenths, Place, UpToNinety, wgs84 }
 
 test "due north has azimuth 0, and due south has 180" {
   (latitude, azimuth, range, elevation) =
@@ -42,4 +42,94 @@ test "what counts as 0 grows with the radius, the range and the observer's heigh
   expect (inside.elevation, inside.azimuth) == (90.0, 0.0)
   outside = Local(high, 5e-6, 0.0, 1.0).view()
   expect outside.elevation.is_near(89.999713521, 1e-9) and outside.azimuth == 90.0
+}
+
+// The same place, from nearly as deep as every latitude allows to a million radii up.
+fn column(place: Place, system: System) -> List<Geographic> {
+  deepest = -system.ellipsoid.axis_ratio().powi(2)
+  [0.999 * deepest, 0.0, 1e-5, 1.0, 60.0, 1e6].map(
+    height => place.on(system, height * system.ellipsoid.radius)
+  )
+}
+
+const radii = [1.1e-300, 1.0, 6378137.0, 1e300]
+
+test "a target at the observer's longitude is due north or due south" (
+  from: Place,
+  latitude: LatitudeTenths,
+  f: UpToNinety,
+) {
+  for radius in radii {
+    system = System("home", Ellipsoid(radius, F64(f) / 100.0))
+    for observer in column(from, system) {
+      for target in column(Place { ..from, latitude }, system) {
+        // A pole is at longitude 0, so the two may differ.
+        if target.longitude != observer.longitude { continue }
+        azimuth = observer.look_at(target).azimuth
+        expect azimuth == 0.0 or azimuth == 180.0
+      }
+    }
+  }
+}
+
+test "a target at another height of the same place is straight up or down" (
+  place: Place,
+  f: UpToNinety,
+) {
+  for radius in radii {
+    positions = column(place, System("home", Ellipsoid(radius, F64(f) / 100.0)))
+    for from, observer in positions {
+      for to, target in positions {
+        view = observer.look_at(target)
+        expect (view.elevation, view.azimuth) == (90.0 * F64((to - from).sign()), 0.0)
+      }
+    }
+  }
+}
+
+test "no place has a direction from itself in another system" (place: Place, numbers: [i8; 7]) {
+  other = System("other", Ellipsoid(6378388.0, 1.0 / 297.0))
+  var shifts = Registry()
+  shifts.register(wgs84(), other, Shift {
+    translation: [F64(numbers[0]), F64(numbers[1]), F64(numbers[2])],
+    rotation_arcseconds: [F64(numbers[3]), F64(numbers[4]), F64(numbers[5])],
+    scale_ppm: F64(numbers[6]),
+  })
+
+  for observer in column(place, wgs84()) {
+    view = observer.look_at(observer.in_system(other, shifts), shifts)
+    expect (view.elevation, view.azimuth) == (0.0, 0.0)
+  }
+}
+
+test "each part of an offset counts as 0 up to 1e-14 of the largest length, and no further" {
+  (radius, height, reach) = each((5.0, -2.0, 1.0), (5.0, 70.0, 1.0), (5.0, 2.0, 900.0))
+  origin = Geographic(System("home", Ellipsoid(radius, 0.1)), 10.0, 20.0, height)
+  edge = 1e-14 * max(max(radius, height), reach)
+  past = edge.nextafter(1.0)
+
+  // Each is a part, and what it counts as.
+  parts = [
+    (-0.0, 0.0),
+    (edge, 0.0),
+    (-edge, 0.0),
+    (past, past),
+    (-past, -past),
+    (reach, reach),
+    (-reach, -reach),
+  ]
+  for (east, e) in parts {
+    for (north, n) in parts {
+      for (up, u) in parts {
+        range = east.hypot(north).hypot(up)
+
+        // The edge would be elsewhere if the range changed which length is the largest.
+        if max(max(radius, height), range) != max(max(radius, height), reach) { continue }
+        view = Local(origin, east, north, up).view()
+        expect view.range == range
+        expect view.elevation == u.atan2(e.hypot(n)).to_degrees()
+        expect view.azimuth == e.atan2(n).to_degrees().floor_mod(360.0)
+      }
+    }
+  }
 }
