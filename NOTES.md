@@ -41,6 +41,8 @@
     in a small one, whatever the names, the order of registration and my preference.
 18. If both ends of a chain of three shifts have few shifts, my preference adds no time that grows
     with the registry.
+19. Up to flattening 0.9, with a radius above 1e-300, if I'm off the polar axis, a target at my own
+    longitude in my own system has azimuth exactly 0 or 180.
 
 ## Other rules
 - A longitude may be any finite number. It's stored above -180 and up to 180.

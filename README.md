@@ -70,7 +70,7 @@ When a conversion works out a latitude and longitude, a point counts as on the p
 
 The greatest depth at a latitude is where its normal meets the equator's plane: radius × (1 - e²) / √(1 - e² sin² latitude), where e² is the eccentricity squared. On the Earth, that's over 6,335 km. A height that's deeper by more than 1e-14 of the radius fails with `Invalid.depth`, and one that's accepted and reaches the axis, as at a sphere's center, gets longitude 0. Centered and local coordinates may be anywhere inside the globe. Right at the greatest depth, a northern and a southern surface point are equally near, so a conversion may give either latitude, and a geodesic from another system may end at either.
 
-The azimuth of a point straight overhead or underfoot means nothing, since rounding decides it.
+In working out a view's elevation and azimuth, each of east, north and up counts as 0 if its size is at most 1e-14 of the largest of the radius, the size of the observer's height, and the range. That goes for both `look_at` and `local.view()`, and it changes no range or local coordinate. So a target due north has azimuth 0, one straight overhead or underfoot has azimuth 0 and elevation 90 or -90, and your own place has 0 for both. Geodesics and routes have no such rule. A bearing between points that are only nanometers apart means nothing, since rounding decides it.
 
 A position that goes to another form or system and back is where it was, to within rounding and two limits. Working out a latitude can move a point onto the axis from within its tolerance. It can also move any point by about 3e-16 / (1 - flattening) of the radius, because the flattening has no cap, and a latitude in degrees is too coarse for the faces of an extremely flat globe. That's 3e-14 at a flattening of 0.99, 3e-9 at 1 - 1e-7, and most of the radius at the flattest.
 
@@ -207,10 +207,11 @@ All of the trigonometry, and so the accuracy of every number:
 - Round trips on the Earth return to within 20 nanometers near the surface, except that a point within the axis's tolerance moves onto it. Those through centered and local coordinates are also tried on flattenings up to 0.99. Flatter globes lose digits, as described above.
 - A pole comes back as a pole from nearby systems and from frames on the surface, on flattenings up to 0.9.
 - A depth that's accepted is the distance to the nearest point of the surface.
-- A view's range, elevation and azimuth lead back to its point.
+- A view's range, elevation and azimuth lead back to its point, except for the parts that count as 0. Up to flattening 0.9, and for a radius above 1e-300, a target at your own longitude in your own system has azimuth exactly 0 or 180.
 - Distances on the Earth agree with Vincenty's series to 0.1 mm. On flatter globes, they and their bearings agree with a simulated bead that slides over the surface, and no sampled detour is shorter. On a globe as flat as a coin, they agree with straight lines across its faces and over its rim.
 - Routes and waypoints agree with the bead too, even between nearly opposite points. No sampled detour is shorter than a route, a tie sets out northward, and routes agree with `geodesic_to` and with the straight lines on a coin.
 - Every pair has a route at the default limit. Up to flattening 0.9, and for a radius above about 1e-312, setting out from a waypoint arrives within 1e-12 of the radius of the route's end.
 - A waypoint within the axis's tolerance is a pole, with its bearing as on longitude 0.
+- The chains that are called quick above are timed among 1,000 other systems, against a small registry.
 - Ordinary input gets an answer. No proof says which iterations settle, or that `Overflow` is kept for lengths near the largest float.
 - Extreme floats give an answer or a failure, and not a panic or a hang. The loop that integrates along a geodesic isn't proved to end.

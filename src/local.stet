@@ -89,7 +89,9 @@ pub fn Geographic.to_local(self, origin: Geographic, shifts: Registry = Registry
   @to_centered().to_local(origin, shifts)
 }
 
-// Returns how this point looks from its origin. The origin itself has elevation 0 and azimuth 0.
+// Returns how this point looks from its origin. For the angles, a part of the offset counts as 0
+// if it's at most 1e-14 of the largest of the radius, the size of the origin's height and the
+// range. With no parts left, as at the origin itself, both angles are 0.
 pub fn Local.view(self) -> View fails Overflow {
   claim if succeeds {
     identical(result.system, @system) and result.range.is_finite()
@@ -99,15 +101,24 @@ pub fn Local.view(self) -> View fails Overflow {
     -90.0 <= result.elevation <= 90.0 and 0.0 <= result.azimuth < 360.0
   }
 
-  level = @east.hypot(@north)
-  range = level.hypot(@up)
+  range = @east.hypot(@north).hypot(@up)
   if not range.is_finite() { fail Overflow {} }
+
+  scale = max(max(@system.ellipsoid.radius, @origin.height.abs()), range)
+  east = without_rounding(@east, scale)
+  north = without_rounding(@north, scale)
+  up = without_rounding(@up, scale)
   View {
     system: @system,
     range,
-    elevation: angles.elevation(@up, level),
-    azimuth: angles.bearing(@east, @north),
+    elevation: angles.elevation(up, east.hypot(north)),
+    azimuth: angles.bearing(east, north),
   }
+}
+
+// Returns 0 for a length that could be just the rounding in lengths as large as `scale`.
+fn without_rounding(length: F64, scale: F64) -> F64 {
+  if length.abs() <= geocentric.tolerance * scale { 0.0 } else { length }
 }
 
 // Returns how `target` looks from here. If their systems differ, `shifts` has to connect them.
