@@ -156,7 +156,7 @@ That prints:
 
 **Routes.** A route is the shortest way between the surface points beneath two positions. A target in another system is shifted first, at its own height. If two ways tie, the route is the one that sets out northward. Exactly opposite points, and a point and itself, get the bearings that `geodesic_to` gives. `waypoint_at` takes any distance from 0 to the length. The waypoints at those two ends have exactly the start's and the target's latitude and longitude, and the initial and final bearings.
 
-**Spacing.** `waypoints` cuts a route into the fewest equal legs that are no longer than the spacing, and at least one. It gives both ends. The spacing has to be finite and more than 0, and need at most 1,000,000 legs. That many take about 150 MB, and about 5 seconds on the Earth or 35 at a flattening of 0.9.
+**Spacing.** `waypoints` cuts a route into the fewest equal legs that are no longer than the spacing, and at least one. It gives both ends. The spacing has to be finite and more than 0, and need at most 1,000,000 legs. That many take about 5 seconds on the Earth or 35 at a flattening of 0.9, and about 150 MB if the system's name has up to 16 bytes. Each waypoint holds two copies of the name, so for a longer one add up to 3 MB for each of its bytes. That comes to about 210 MB for 42 bytes, and 1.4 GB for 600.
 
 **Setting out.** The bearing may be any finite number, and the distance up to 1,000 radii either way, so it can go round and round. A negative distance goes backward, and the waypoint's bearing still points forward. Distance 0 gives exactly the start's latitude and longitude.
 
