@@ -20,10 +20,12 @@
 6. Converting a position to another form or system, and back, leaves it where it was, to within
    rounding and two limits. Working out a latitude can move a point onto the axis from within rule
    4's tolerance, and can move any point by about 3e-16 / (1 - flattening) of the radius.
+   Rounding adds up with each shift of a chain.
 7. A surface distance is that of the shortest way, however flat my globe is.
 8. Up to flattening 0.9, a pole that I take to a system placed nearby, or to a local frame on the
-   surface, comes back with longitude 0. But the axis's tolerance wins over a shift of almost exactly
-   its size: one that's within only the other system's tolerance loses the pole.
+   surface, comes back with longitude 0. That covers a chain of up to 30 shifts that each turn by at
+   most a degree, or up to 5 with any turns. But the axis's tolerance wins over a shift of almost
+   exactly its size: one that's within only the other system's tolerance loses the pole.
 9. No position is deeper than the greatest depth at its latitude, beyond 1e-14 of the radius.
 10. Any latitude, longitude and height that the package gives me are accepted when I give them back,
     and make an equal position.

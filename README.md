@@ -66,13 +66,15 @@ Each call searches for its chain anew. These chains are about as quick in a larg
 
 Any other chain can take time for every registered shift, so to move millions of points along one, register just its shifts.
 
-When a conversion works out a latitude and longitude, a point counts as on the polar axis if it's within 1e-14 of the radius from it, or of its distance from the center if that's greater. On the Earth's surface, that's 64 nanometers. It gets longitude 0 and a latitude of exactly 90, or -90 south of the equator's plane. So up to a flattening of 0.9, a pole comes back as a pole from a system that's placed nearby or a frame on the surface. A frame as far away as the Moon can still lose it, and so can a shift of almost exactly the tolerance, if it's within only the other system's. Centered and local coordinates are never adjusted, and nor is a latitude and longitude that you give for a point near the axis.
+When a conversion works out a latitude and longitude, a point counts as on the polar axis if it's within 1e-14 of the radius from it, or of its distance from the center if that's greater. On the Earth's surface, that's 64 nanometers. It gets longitude 0 and a latitude of exactly 90, or -90 south of the equator's plane. So up to a flattening of 0.9, a pole comes back as a pole from a frame on the surface, or from a system that's placed nearby. That covers a chain of up to 30 shifts that each turn by at most a degree, or up to 5 with any turns. A longer chain can still lose it, and so can a frame as far away as the Moon, or a shift of almost exactly the tolerance, if it's within only the other system's. Centered and local coordinates are never adjusted, and nor is a latitude and longitude that you give for a point near the axis.
 
 The greatest depth at a latitude is where its normal meets the equator's plane: radius × (1 - e²) / √(1 - e² sin² latitude), where e² is the eccentricity squared. On the Earth, that's over 6,335 km. A height that's deeper by more than 1e-14 of the radius fails with `Invalid.depth`, and one that's accepted and reaches the axis, as at a sphere's center, gets longitude 0. Centered and local coordinates may be anywhere inside the globe. Right at the greatest depth, a northern and a southern surface point are equally near, so a conversion may give either latitude, and a geodesic from another system may end at either.
 
 In working out a view's elevation and azimuth, each of east, north and up counts as 0 if its size is at most 1e-14 of the largest of the radius, the size of the observer's height, and the range. That goes for both `look_at` and `local.view()`, and it changes no range or local coordinate. So a target due north has azimuth 0, one straight overhead or underfoot has azimuth 0 and elevation 90 or -90, and your own place has 0 for both. Geodesics and routes have no such rule. A bearing between points that are only nanometers apart means nothing, since rounding decides it.
 
 A position that goes to another form or system and back is where it was, to within rounding and two limits. Working out a latitude can move a point onto the axis from within its tolerance. It can also move any point by about 3e-16 / (1 - flattening) of the radius, because the flattening has no cap, and a latitude in degrees is too coarse for the faces of an extremely flat globe. That's 3e-14 at a flattening of 0.99, 3e-9 at 1 - 1e-7, and most of the radius at the flattest.
+
+Rounding adds up along a chain. Near the Earth's surface, a round trip returns to within 20 nanometers along up to 4 shifts that each turn by at most a degree. Each further shift can add about 2 nanometers, and one with a large turn about 12.
 
 | Failure | When |
 |-|-|
@@ -204,8 +206,8 @@ The prover can't follow trigonometry, so these hold because the code tests its o
 ## What's only tested
 All of the trigonometry, and so the accuracy of every number:
 - Conversions, shifts and distances match worked examples from the Ordnance Survey, the EPSG and Geoscience Australia.
-- Round trips on the Earth return to within 20 nanometers near the surface, except that a point within the axis's tolerance moves onto it. Those through centered and local coordinates are also tried on flattenings up to 0.99. Flatter globes lose digits, as described above.
-- A pole comes back as a pole from nearby systems and from frames on the surface, on flattenings up to 0.9.
+- Round trips on the Earth return to within 20 nanometers near the surface, along up to 4 shifts that each turn by at most a degree, except that a point within the axis's tolerance moves onto it. Those through centered and local coordinates are also tried on flattenings up to 0.99. Flatter globes lose digits, as described above.
+- A pole comes back as a pole from frames on the surface and from nearby systems, on flattenings up to 0.9, along up to 30 shifts that each turn by at most a degree or 5 with any turns.
 - A depth that's accepted is the distance to the nearest point of the surface.
 - A view's range, elevation and azimuth lead back to its point, except for the parts that count as 0. Up to flattening 0.9, and for a radius above 1e-300, a target at your own longitude in your own system has azimuth exactly 0 or 180.
 - Distances on the Earth agree with Vincenty's series to 0.1 mm. On flatter globes, they and their bearings agree with a simulated bead that slides over the surface, and no sampled detour is shorter. On a globe as flat as a coin, they agree with straight lines across its faces and over its rim.

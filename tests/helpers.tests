@@ -16,6 +16,35 @@ pub fn british_shifts() -> Registry {
   registry
 }
 
+// Links `count` more systems to `first` in a row, and returns the last of them with their registry.
+// Each link is the same shift, so that its rounding adds up and doesn't cancel. Its turn is at most
+// 222 times `arcseconds`.
+pub fn row_of_shifts(
+  first: System,
+  count: Int,
+  numbers: [i8; 7],
+  arcseconds: F64,
+) -> (System, Registry) {
+  shift = Shift {
+    translation: [7.7 * F64(numbers[0]), 7.7 * F64(numbers[1]), 7.7 * F64(numbers[2])],
+    rotation_arcseconds: [
+      arcseconds * F64(numbers[3]),
+      arcseconds * F64(numbers[4]),
+      arcseconds * F64(numbers[5]),
+    ],
+    scale_ppm: F64(numbers[6]),
+  }
+
+  var registry = Registry(), last = first
+  for step in 0..count {
+    next = System("step {step}", first.ellipsoid)
+    registry.register(last, next, shift)
+    last = next
+  }
+
+  (last, registry)
+}
+
 // A globe of radius 1.
 pub fn globe(flattening: F64) -> System { System("globe", Ellipsoid(1.0, flattening)) }
 

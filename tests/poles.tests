@@ -1,7 +1,7 @@
 // A pole stays a pole, though rounding leaves it a little off the axis.
 
 import ellipsoid { Centered, Ellipsoid, Geographic, Registry, Shift, System }
-import ./helpers { Percent, Place, UpToNinety, globe, wgs84 }
+import ./helpers { Percent, Place, UpToNinety, globe, row_of_shifts, wgs84 }
 
 test "ED50's north pole comes back from WGS 84, and keeps its bearings" {
   ed50 = System("ED50", Ellipsoid(6378388.0, 1.0 / 297.0))
@@ -87,6 +87,20 @@ test "a pole comes back from any system that's placed nearby" (
 
     for pole in poles(home) {
       expect is_same_pole(pole.in_system(away, registry).in_system(home, registry), pole)
+    }
+  }
+}
+
+test "a pole comes back along 30 shifts that turn by up to a degree, or 5 with any turns" (
+  numbers: [i8; 7],
+  f: UpToNinety,
+) {
+  home = System("home", Ellipsoid(6378137.0, F64(f) / 100.0))
+  for (count, arcseconds) in [(30, 0.1), (30, 16.0), (5, 5000.0)] {
+    (away, registry) = row_of_shifts(home, count, numbers, arcseconds)
+    for pole in poles(home) {
+      back = pole.in_system(away, registry).in_system(home, registry)
+      expect (back.latitude, back.longitude) == (pole.latitude, 0.0)
     }
   }
 }

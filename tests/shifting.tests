@@ -2,7 +2,7 @@ import ellipsoid {
   Centered, Conflict, Ellipsoid, Geographic, NotConnected, Overflow, Registry, Shift, System,
 }
 import math { pi }
-import ./helpers { Place, british_shifts, degrees, gap, osgb36, wgs84 }
+import ./helpers { Place, british_shifts, degrees, gap, osgb36, row_of_shifts, wgs84 }
 
 test "the Ordnance Survey's worked example goes from WGS 84 to OSGB36" {
   fix = Geographic(wgs84(), degrees(53.0, 36.0, 43.1653), -degrees(1.0, 39.0, 51.9920), 299.8)
@@ -20,6 +20,18 @@ test "a position that goes to another system and back hasn't moved" (place: Plac
   start = place.on(wgs84(), 100.0)
   back = start.in_system(osgb36(), british_shifts()).in_system(wgs84(), british_shifts())
   expect gap(back.to_centered(), start.to_centered()) < 1e-8
+}
+
+test "a round trip along 4 shifts that turn by up to a degree is within 20 nanometers" (
+  place: Place,
+  numbers: [i8; 7],
+) {
+  start = place.on(wgs84(), 100.0)
+  for arcseconds in [0.1, 16.0] {
+    (away, registry) = row_of_shifts(wgs84(), 4, numbers, arcseconds)
+    back = start.in_system(away, registry).in_system(wgs84(), registry)
+    expect gap(back.to_centered(), start.to_centered()) < 2e-8
+  }
 }
 
 test "a position is already in its own system" (place: Place) {
