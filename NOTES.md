@@ -1,16 +1,12 @@
 # Notes
 
 ## Open questions
-- **Should a preferred system win even if its chain has more shifts?** The ticket says to use a chain
-  that passes through it wherever there's a choice, but SPEC.md and rule 2 say that the fewest shifts
-  are used. The ticket doesn't lift that rule, and all of its cases are ties, so a preference only
-  chooses among the shortest chains. For example, a direct shift from ED50 to OSGB36 is used even if
-  ETRS89 is preferred. To have it otherwise, SPEC.md and rule 2 would need an exception.
+None.
 
 ## Rules that must always hold
 1. Two positions in different reference systems are never compared, unless shifts that I
    registered connect the systems. If they do, I'm not turned away.
-2. No chain of my shifts is shorter than the one that's used, whatever I prefer.
+2. No chain of my shifts is shorter than the one that's used. A preference only breaks ties.
 3. I'm never handed the last guess of an iteration that didn't settle within its limit.
 4. A point on the polar axis has longitude zero. When a conversion works out a latitude, that takes
    in any point within 1e-14 of the radius, or of its distance from the center if that's greater.
