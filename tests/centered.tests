@@ -46,6 +46,12 @@ test "a number that's out of range is refused by name" {
   expect Centered(wgs84(), 0.0, bad, 0.0) fails Invalid.coordinate
 }
 
+test "of several faults in a position, the first is reported" {
+  expect Geographic(wgs84(), 91.0, F64.nan(), F64.nan()) fails Invalid.latitude
+  expect Geographic(wgs84(), 0.0, F64.nan(), -1e9) fails Invalid.longitude
+  expect Geographic(wgs84(), 0.0, 0.0, -F64.infinity()) fails Invalid.height
+}
+
 test "coordinates that don't fit a float are reported" {
   huge = System("huge", Ellipsoid(1e308, 0.0))
   expect Geographic(huge, 0.0, 0.0, 1e308).to_centered() fails Overflow {}

@@ -1,4 +1,5 @@
 import ellipsoid { Conflict, Ellipsoid, Invalid, NotConnected, Registry, Shift, System }
+import ./helpers { wgs84 }
 
 fn system(name: Str, radius: F64 = 1.0) -> System { System(name, Ellipsoid(radius, 0.0)) }
 
@@ -26,6 +27,35 @@ test "a tie is broken the same way in both directions" {
   registry = registry_of(["ab", "ac", "cd", "bd"])
   expect letters(registry, "a", "d") == "abd"
   expect letters(registry, "d", "a") == "dba"
+}
+
+fn earthly(name: Str) -> System { System(name, wgs84().ellipsoid) }
+
+test "a tie is broken from the end whose name sorts first, byte by byte" {
+  (first, last, via) =
+    each(("Zulu", "alpha", "One"), ("zulu", "alpha", "Two"), ("Site10", "Site9", "One"))
+
+  var registry = Registry()
+  for (end, middle) in [(first, "One"), (last, "Two"), (first, "Two"), (last, "One")] {
+    registry.register(earthly(end), earthly(middle), Shift {})
+  }
+
+  (from, to) = (earthly(first), earthly(last))
+  expect registry.chain(from, to) == [from, earthly(via), to]
+  expect registry.chain(to, from) == [to, earthly(via), from]
+}
+
+test "changing a copy of a registry leaves the original as it was" {
+  (a, b, c) = (earthly("A"), earthly("B"), earthly("C"))
+  var original = Registry()
+  original.register(a, b, Shift {})
+
+  var changed = copy original
+  changed.register(b, c, Shift {})
+  changed.prefer(b)
+  expect changed.chain(a, c) == [a, b, c]
+  expect original.chain(a, c) fails NotConnected { from: a, to: c }
+  expect original.preferred is none
 }
 
 test "a system is connected to itself without being registered" {

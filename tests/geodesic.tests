@@ -40,6 +40,16 @@ test "exactly opposite points are half a meridian apart" {
   }
 }
 
+test "points have to be opposite as floats to get a distance, though not to get a route" {
+  exact = way(wgs84(), (20.0, 76.0), (-20.0, 256.0))
+  expect exact.distance.is_near(20003931.459, 1e-3)
+  expect exact.initial_bearing == 0.0 and exact.final_bearing == 180.0
+
+  (from, to) = (Geographic(wgs84(), 20.0, 76.035), Geographic(wgs84(), -20.0, 256.035))
+  expect from.geodesic_to(to) fails NotSettled { goal: :geodesic, limit: 1000 }
+  expect from.route_to(to).length.is_near(20003931.459, 1e-3)
+}
+
 test "a point is no distance from itself, at any height" {
   here = Geographic(wgs84(), each(-90.0, 0.0, 12.3), 45.6)
   found = here.geodesic_to(Geographic(wgs84(), here.latitude, 45.6, 9000.0))

@@ -52,6 +52,10 @@ test "a distance beyond 1,000 radii is refused, and so is a bearing that isn't f
   expect "{Invalid.distance}" == "a distance must be finite, and at most 1,000 radii either way"
 }
 
+test "if both the bearing and the distance are invalid, the bearing is reported" {
+  expect Geographic(wgs84(), 0.0, 0.0).set_out(F64.nan(), 1e10) fails Invalid.bearing
+}
+
 test "an infinite distance is refused, even where 1,000 radii is too large for a float" {
   start = Geographic(System("huge", Ellipsoid(1e308, 0.0)), 0.0, 0.0)
   expect start.set_out(90.0, F64.infinity()) fails Invalid.distance

@@ -12,6 +12,16 @@ test "due north has azimuth 0, and due south has 180" {
   expect view.range.is_near(range, 1e-3) and view.elevation.is_near(elevation, 1e-9)
 }
 
+test "a view from a pole is as on longitude 0" {
+  north = Geographic(wgs84(), 90.0, 55.0).look_at(Geographic(wgs84(), 89.0, 90.0))
+  expect north.range.is_near(111692.447, 1e-3)
+  expect north.elevation.is_near(-0.499999743, 1e-8) and north.azimuth.is_near(90.0, 1e-8)
+
+  south = Geographic(wgs84(), -90.0, 55.0, 2835.0).look_at(Geographic(wgs84(), -89.0, 30.0))
+  expect south.range.is_near(111753.150, 1e-3)
+  expect south.elevation.is_near(-1.953603296, 1e-8) and south.azimuth.is_near(30.0, 1e-8)
+}
+
 fn geneva(height: F64 = 425.0) -> Geographic { Geographic(wgs84(), 46.2044, 6.1432, height) }
 
 test "a point straight overhead or underfoot has azimuth 0" {
@@ -28,6 +38,18 @@ test "the observer's own place in another system has angles of 0, and keeps its 
   view = geneva().look_at(geneva().in_system(ed50, shifts), shifts)
   expect (view.elevation, view.azimuth) == (0.0, 0.0)
   expect view.range.is_near(2e-9, 1e-9)
+}
+
+test "a point nanometers away has no direction in a view, though its geodesic and route do" {
+  (from, to) = (Geographic(wgs84(), 0.0, 0.0), Geographic(wgs84(), 0.0, 1e-13))
+  (view, way, route) = (from.look_at(to), from.geodesic_to(to), from.route_to(to))
+  for length in [view.range, way.distance, route.length] {
+    expect length.is_near(1.1131949e-8, 1e-15)
+  }
+
+  expect (view.elevation, view.azimuth) == (0.0, 0.0)
+  expect (way.initial_bearing, way.final_bearing) == (90.0, 90.0)
+  expect (route.initial_bearing, route.final_bearing) == (90.0, 90.0)
 }
 
 test "what counts as 0 grows with the radius, the range and the observer's height" {

@@ -56,6 +56,28 @@ test "a route over a pole has a waypoint there, with a bearing as on longitude 0
   expect halfway.position == Geographic(wgs84(), 90.0, 0.0) and halfway.bearing.is_near(310.0, 1e-8)
 }
 
+test "a route from pole to pole runs along longitude 0" {
+  (sense, bearing) = each((1.0, 180.0), (-1.0, 0.0))
+  way = route((sense * 90.0, 55.0), (sense * -90.0, 10.0))
+  found = way.waypoints(6e6)
+  expect way.length.is_near(20003931.459, 1e-3) and found.size == 5
+  for i, latitude in [90.0, 45.144317706, 0.0, -45.144317706, -90.0] {
+    expect is_at(found[i], sense * latitude, 0.0, bearing)
+  }
+}
+
+test "a route's waypoints cross the date line" {
+  way = route((-33.95, 151.18), (33.94, -118.41))
+  expect way.length.is_near(12050382.738, 1e-3)
+  expect way.initial_bearing.is_near(61.169616894, 1e-8)
+  expect way.final_bearing.is_near(61.157447897, 1e-8)
+
+  found = way.waypoints(4.1e6)
+  expect found.size == 4
+  expect is_at(found[1], -12.356181268, -176.943971617, 48.124979487)
+  expect is_at(found[2], 12.342303969, -150.279980184, 48.121612202)
+}
+
 test "a spacing cuts a route into equal legs, in order, with both ends" {
   way = atlantic()
   found = way.waypoints(1e6)
