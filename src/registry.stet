@@ -4,7 +4,7 @@ part registry_proof
 
 import vectors { Vec3 }
 import ./failures { Invalid }
-import ./routes { Links }
+import ./chains { Links }
 import ./shifts { Shift, Transform }
 import ./systems { Ellipsoid, System }
 
@@ -15,7 +15,7 @@ pub type Registry {
   // The system that chains go through when they can. It needn't be registered.
   pub readonly preferred: System?,
 }
-  claim routes.is_two_way(@links)
+  claim chains.is_two_way(@links)
   claim every name, _ in @links { @ellipsoids.has(name) }
 
 // Why a shift doesn't fit in a registry.
@@ -209,7 +209,7 @@ fn Registry.share_a_neighbor(self, a: System, b: System) -> Bool {
     if @has_shift(a, middle) and @has_shift(middle, b) { result }
   }
 
-  routes.first_between(@links, a.name, b.name) is not none
+  chains.first_between(@links, a.name, b.name) is not none
 }
 
 // The chain that's used when no system is preferred, or none if there's no chain.
@@ -224,16 +224,16 @@ fn Registry.usual_chain(self, from: System, to: System) -> List<System>? {
     if @is_chain(other, from, to) {
       @knows(from)
         and @knows(to)
-        and routes.is_route(@links, other.map(system => system.name), from.name, to.name)
+        and chains.is_chain(@links, other.map(system => system.name), from.name, to.name)
     }
   }
 
   if not (@knows(from) and @knows(to)) { return none }
-  names = try routes.shortest(@links, from.name, to.name)
+  names = try chains.shortest(@links, from.name, to.name)
   prove every i in 0..names.size { @links.has(names[i]) } by { cases i == 0 }
   chain = names.map(name => System { name, ellipsoid: @ellipsoids[name] })
   prove every i in 0..chain.size { chain[i].name == names[i] and @knows(chain[i]) }
-  prove every i in 1..chain.size { routes.is_linked(@links, names[i - 1], names[i]) }
+  prove every i in 1..chain.size { chains.is_linked(@links, names[i - 1], names[i]) }
   prove every i in 1..chain.size { @has_shift(chain[i - 1], chain[i]) }
   chain
 }

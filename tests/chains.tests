@@ -116,15 +116,20 @@ test "each side of the preferred system breaks its own tie" {
 type Node = Int where 0 <= it < 7
 
 // From `start`, takes the earliest registered shift that leads nearer to `goal`, until it's there.
-fn earliest_way(neighbors: [List<Node>], hops: [List<Int>], start: Node, goal: Node) -> List<Node> {
-  var way: List<Node> = [start], at = start
+fn earliest_chain(
+  neighbors: [List<Node>],
+  hops: [List<Int>],
+  start: Node,
+  goal: Node,
+) -> List<Node> {
+  var chain: List<Node> = [start], at = start
   while at != goal {
     at = neighbors[at].first_where(next => hops[next][goal] < hops[at][goal])
       else panic("some neighbor is nearer")
-    way.push(at)
+    chain.push(at)
   }
 
-  way
+  chain
 }
 
 test "chains are as short as Floyd and Warshall say, and earlier shifts win a tie" (
@@ -157,8 +162,8 @@ test "chains are as short as Floyd and Warshall say, and earlier shifts win a ti
         expect registry.chain(from, to).size == hops[a][b] + 1
         expect registry.chain(to, from) == registry.chain(from, to).reversed()
         if from.name < to.name {
-          way = earliest_way(neighbors, hops, a, b)
-          expect registry.chain(from, to) == way.map(node => systems[node])
+          chain = earliest_chain(neighbors, hops, a, b)
+          expect registry.chain(from, to) == chain.map(node => systems[node])
         }
       }
     }

@@ -1,6 +1,6 @@
-// The search for a route with the fewest links, among names that are linked in pairs.
+// The search for a chain with the fewest links, among names that are linked in pairs.
 
-part routes_proof
+part chains_proof
 
 import ./shifts { Transform }
 
@@ -15,70 +15,70 @@ pub spec fn is_two_way(links: Links) -> Bool {
   }
 }
 
-pub spec fn is_route(links: Links, route: [Text], from: Text, to: Text) -> Bool {
-  route.size > 0
-    and route[0] == from
-    and route[route.size - 1] == to
-    and every i in 1..route.size { is_linked(links, route[i - 1], route[i]) }
+pub spec fn is_chain(links: Links, chain: [Text], from: Text, to: Text) -> Bool {
+  chain.size > 0
+    and chain[0] == from
+    and chain[chain.size - 1] == to
+    and every i in 1..chain.size { is_linked(links, chain[i - 1], chain[i]) }
 }
 
-// Returns the names along a shortest route, including both ends, or none if there's no route.
+// Returns the names along a shortest chain, including both ends, or none if there's no chain.
 pub fn shortest(links: Links, from: Text, to: Text) -> List<Text>? {
   proved require is_two_way(links)
 
-  claim if result is some(route) { is_route(links, route, from, to) }
+  claim if result is some(chain) { is_chain(links, chain, from, to) }
   claim every other: List<Text> {
-    if is_route(links, other, from, to) { result is some(route) and route.size <= other.size }
+    if is_chain(links, other, from, to) { result is some(chain) and chain.size <= other.size }
   }
 
   // Both directions run the same search, so that they break a tie in the same way. Otherwise a
-  // position could go out by one route, return by another, and end up somewhere else.
-  if to < from { return route_back(links, to, from) }
+  // position could go out by one chain, return by another, and end up somewhere else.
+  if to < from { return chain_back(links, to, from) }
   prove every other: List<Text> {
-    if is_route(links, other, from, to) { is_route(links, other.reversed(), to, from) }
+    if is_chain(links, other, from, to) { is_chain(links, other.reversed(), to, from) }
   }
 
-  (try route_back(links, from, to)).reversed()
+  (try chain_back(links, from, to)).reversed()
 }
 
 // How the search got to a name: `depth` links from the start, the last of them from `previous`.
 data Visit { depth: Size, previous: Text }
 type Visits = Map<Text, Visit>
 
-// Searches outward from `start`, and returns the route from `goal` back to it.
-fn route_back(links: Links, start: Text, goal: Text) -> List<Text>? {
+// Searches outward from `start`, and returns the chain from `goal` back to it.
+fn chain_back(links: Links, start: Text, goal: Text) -> List<Text>? {
   proved require is_two_way(links)
 
-  claim if result is some(route) { is_route(links, route, goal, start) }
+  claim if result is some(chain) { is_chain(links, chain, goal, start) }
   claim every other: List<Text> {
-    if is_route(links, other, goal, start) { result is some(route) and route.size <= other.size }
+    if is_chain(links, other, goal, start) { result is some(chain) and chain.size <= other.size }
   }
 
-  // The search would find the same routes, but for two links it goes through all of the start's.
+  // The search would find the same chains, but for two links it goes through all of the start's.
   if start == goal { return [goal] }
   if links.get(start)?.has(goal) else false { return [goal, start] }
   if first_between(links, start, goal) is some(middle) { return [goal, middle, start] }
 
   visits = search(links, start, goal)
   prove every other: List<Text> {
-    if is_route(links, other, goal, start) { is_within(visits, goal, other.size - 1) }
+    if is_chain(links, other, goal, start) { is_within(visits, goal, other.size - 1) }
   } by {
     search_keeps_up(links, visits, other, goal, start, 0)
   }
 
   if not visits.has(goal) { return none }
 
-  var route: List<Text> = [goal], at = goal
+  var chain: List<Text> = [goal], at = goal
   while visits[at].depth > 0 {
-    invariant visits.has(at) and route.size + visits[at].depth == visits[goal].depth + 1
-    invariant is_route(links, route, goal, at)
+    invariant visits.has(at) and chain.size + visits[at].depth == visits[goal].depth + 1
+    invariant is_chain(links, chain, goal, at)
     decreases visits[at].depth
 
     at = visits[at].previous
-    route.push(at)
+    chain.push(at)
   }
 
-  route
+  chain
 }
 
 // Of the names that are linked to both ends, returns the one that was linked to `start` first. It

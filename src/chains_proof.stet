@@ -1,6 +1,6 @@
-// The terms and the lemma that show why the search finds a shortest route.
+// The terms and the lemma that show why the search finds a shortest chain.
 
-part of routes
+part of chains
 
 // Each visit but the first came along a link, from a name that's one link nearer the start.
 spec fn leads_back(links: Links, visits: Visits, start: Text) -> Bool {
@@ -50,25 +50,25 @@ spec fn adds_level(
     }
 }
 
-// A search reaches each name on a route as soon as the route does, unless it has found the goal.
+// A search reaches each name on a chain as soon as the chain does, unless it has found the goal.
 proof fn search_keeps_up(
   links: Links,
   visits: Visits,
-  route: [Text],
+  chain: [Text],
   goal: Text,
   start: Text,
   at: Int,
 ) {
   require is_two_way(links), is_within(visits, start, 0), is_finished(links, visits, goal)
 
-  claim if is_route(links, route, goal, start) and 0 <= at < route.size {
-    is_within(visits, route[at], route.size - 1 - at)
-      or is_within(visits, goal, route.size - 1 - at)
+  claim if is_chain(links, chain, goal, start) and 0 <= at < chain.size {
+    is_within(visits, chain[at], chain.size - 1 - at)
+      or is_within(visits, goal, chain.size - 1 - at)
   }
 
-  decreases max(route.size - at, 0)
+  decreases max(chain.size - at, 0)
 
-  if 0 <= at < route.size - 1 { search_keeps_up(links, visits, route, goal, start, at + 1) }
+  if 0 <= at < chain.size - 1 { search_keeps_up(links, visits, chain, goal, start, at + 1) }
 }
 
 // Every visit but the first is to a name that has links, so a search runs out of them.
