@@ -1,6 +1,6 @@
 // The forms of a position, and the conversions among them.
 
-part geodesic, local, navigation
+part geodesic, local, routes
 
 import vectors { Vec3, vec3 }
 import ./angles { Bearing }

@@ -1,4 +1,4 @@
-// Planning a route over the surface, and following a geodesic.
+// Routes over the surface and their waypoints, and setting out along a geodesic.
 
 part of positions
 
