@@ -1,10 +1,12 @@
 // The search for a chain with the fewest links, among names that are linked in pairs.
 
-part chains_proof
+part chains_proof, short_chains
 
 import ./shifts { Transform }
 
-// For each name, the names that it's linked to, with the transform that leads to each.
+// For each name, the names that it's linked to, with the transform that leads to each. A name's
+// neighbors are in the order that their shifts were registered. That order breaks ties between
+// chains, so nothing may sort or remove them.
 pub type Links = Map<Text, Map<Text, Transform>>
 
 pub spec fn is_linked(links: Links, a: Text, b: Text) -> Bool { links.has(a) and links[a].has(b) }
@@ -22,16 +24,18 @@ pub spec fn is_chain(links: Links, chain: [Text], from: Text, to: Text) -> Bool 
     and every i in 1..chain.size { is_linked(links, chain[i - 1], chain[i]) }
 }
 
+fn has_link(links: Links, a: Text, b: Text) -> Bool { links.get(a)?.has(b) else false }
+
 // Returns the names along a shortest chain, including both ends, or none if there's no chain.
 pub fn shortest(links: Links, from: Text, to: Text) -> List<Text>? {
-  proved require is_two_way(links)
+  proved require is_two_way(links), from != to
 
   claim if result is some(chain) { is_chain(links, chain, from, to) }
   claim every other: List<Text> {
     if is_chain(links, other, from, to) { result is some(chain) and chain.size <= other.size }
   }
 
-  // Both directions run the same search, so that they break a tie in the same way. Otherwise a
+  // Both directions start from the same end, so that they break a tie in the same way. Otherwise a
   // position could go out by one chain, return by another, and end up somewhere else.
   if to < from { return chain_back(links, to, from) }
   prove every other: List<Text> {
@@ -41,23 +45,31 @@ pub fn shortest(links: Links, from: Text, to: Text) -> List<Text>? {
   (try chain_back(links, from, to)).reversed()
 }
 
-// How the search got to a name: `depth` links from the start, the last of them from `previous`.
-data Visit { depth: Size, previous: Text }
-type Visits = Map<Text, Visit>
-
-// Searches outward from `start`, and returns the chain from `goal` back to it.
+// Returns a shortest chain from `goal` back to `start`. If several tie, it's the one that leaves
+// each name by its earliest link, going out from `start`.
 fn chain_back(links: Links, start: Text, goal: Text) -> List<Text>? {
-  proved require is_two_way(links)
+  proved require is_two_way(links), start != goal
 
   claim if result is some(chain) { is_chain(links, chain, goal, start) }
   claim every other: List<Text> {
     if is_chain(links, other, goal, start) { result is some(chain) and chain.size <= other.size }
   }
 
-  // The search would find the same chains, but for two links it goes through all of the start's.
-  if start == goal { return [goal] }
-  if links.get(start)?.has(goal) else false { return [goal, start] }
-  if first_between(links, start, goal) is some(middle) { return [goal, middle, start] }
+  short_chain_back(links, start, goal) else searched_chain_back(links, start, goal)
+}
+
+// How the search got to a name: `depth` links from the start, the last of them from `previous`.
+data Visit { depth: Size, previous: Text }
+type Visits = Map<Text, Visit>
+
+// Does the job of `chain_back` for a chain of any length, but may go through every link.
+fn searched_chain_back(links: Links, start: Text, goal: Text) -> List<Text>? {
+  proved require is_two_way(links), start != goal
+
+  claim if result is some(chain) { is_chain(links, chain, goal, start) }
+  claim every other: List<Text> {
+    if is_chain(links, other, goal, start) { result is some(chain) and chain.size <= other.size }
+  }
 
   visits = search(links, start, goal)
   prove every other: List<Text> {
@@ -81,40 +93,10 @@ fn chain_back(links: Links, start: Text, goal: Text) -> List<Text>? {
   chain
 }
 
-// Of the names that are linked to both ends, returns the one that was linked to `start` first. It
-// only goes through the links of the end that has fewer, since the other may be a hub.
-pub fn first_between(links: Links, start: Text, goal: Text) -> Text? {
-  claim if result is some(middle) {
-    is_linked(links, start, middle) and is_linked(links, goal, middle)
-  }
-
-  claim every other: Text {
-    if is_linked(links, start, other) and is_linked(links, goal, other) { result is not none }
-  }
-
-  from_start = try links.get(start)
-  from_goal = try links.get(goal)
-  if from_start.size <= from_goal.size {
-    for name, _ in from_start {
-      if from_goal.has(name) { return name }
-    }
-
-    return none
-  }
-
-  var first = from_start.size
-  for name, _ in from_goal {
-    if from_start.position(name) is some(at) { first = min(first, at) }
-  }
-
-  if first == from_start.size { return none }
-  from_start.key_at(first)
-}
-
 // Visits the names breadth first, a whole level at a time, until one is linked to `goal` or there
-// are no more.
+// are no more. Each level is in the order of the links that led to it, so earlier links win a tie.
 fn search(links: Links, start: Text, goal: Text) -> Visits {
-  proved require is_two_way(links)
+  proved require is_two_way(links), start != goal
 
   claim leads_back(links, result, start) and is_finished(links, result, goal)
 
@@ -123,7 +105,7 @@ fn search(links: Links, start: Text, goal: Text) -> Visits {
 
   var visits = Visits(), level: List<Text> = [start], depth = 0
   visits[start] = Visit { depth, previous: start }
-  while not level.is_empty() and not visits.has(goal) {
+  while not level.is_empty() {
     invariant depth >= 0 and leads_back(links, visits, start)
     invariant every name in level { visits.has(name) and visits[name].depth == depth }
     invariant every _, visit in visits { visit.depth <= depth }
@@ -135,11 +117,11 @@ fn search(links: Links, start: Text, goal: Text) -> Visits {
       if visit.depth < depth { is_explored(links, visits, name) }
     }
 
-    invariant if visits.has(goal) { depth == 0 }
+    invariant not visits.has(goal)
     invariant depth + level.size <= visits.size <= links.size + 1
     decreases links.size + 1 - depth
 
-    if level.find_where(name => links.get(name)?.has(goal) else false) is some(at) {
+    if level.find_where(name => has_link(links, name, goal)) is some(at) {
       visits[goal] = Visit { depth: depth + 1, previous: level[at] }
       return visits
     }
