@@ -171,10 +171,17 @@ pub fn Registry.chain(self, from: System, to: System) -> List<System> fails NotC
 
   usual = @usual_chain(from, to) else fail NotConnected { from, to }
   via = @preferred else return usual
-  if via == from or via == to { return usual }
+  if via == from or via == to or not @knows(via) { return usual }
 
   // Searching for a system that's too far away to tie could go through the whole registry.
-  if not @may_pass_through(from, via, to, usual.size - 1) { return usual }
+  may_tie = chains.may_pass_through(@links, from.name, via.name, to.name, usual.size - 1)
+  prove every other: List<System> {
+    if @is_chain(other, from, to) and other.size == usual.size and other.has(via) { may_tie }
+  } by {
+    prove chains.is_chain(@links, other.map(system => system.name), from.name, to.name)
+  }
+
+  if not may_tie { return usual }
 
   // A chain that passes through it splits there into two, and the usual ones are no longer.
   prove every other: List<System> {
@@ -183,33 +190,10 @@ pub fn Registry.chain(self, from: System, to: System) -> List<System> fails NotC
     }
   }
 
-  first = @usual_chain(from, via) else return usual
-  second = @usual_chain(via, to) else return usual
-  if first.size + second.size - 1 > usual.size { return usual }
-  first + second[1..]
-}
-
-// Whether `via` may be between the ends of a chain of `count` shifts. It takes no search, so past
-// three shifts any system may be.
-fn Registry.may_pass_through(self, from: System, via: System, to: System, count: Int) -> Bool {
-  claim every chain: List<System> {
-    if @is_chain(chain, from, to) and chain.size == count + 1 and chain.has(via) {
-      result or via == from or via == to
-    }
-  }
-
-  if count <= 2 { return @has_shift(from, via) and @has_shift(via, to) }
-  count > 3
-    or (@has_shift(from, via) and @share_a_neighbor(via, to))
-    or (@has_shift(via, to) and @share_a_neighbor(from, via))
-}
-
-fn Registry.share_a_neighbor(self, a: System, b: System) -> Bool {
-  claim every middle: System {
-    if @has_shift(a, middle) and @has_shift(middle, b) { result }
-  }
-
-  chains.first_between(@links, a.name, b.name) is not none
+  there = @usual_chain(from, via) else return usual
+  onward = @usual_chain(via, to) else return usual
+  if there.size + onward.size - 1 > usual.size { return usual }
+  there + onward[1..]
 }
 
 // The chain that's used when no system is preferred, or none if there's no chain.

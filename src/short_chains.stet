@@ -16,7 +16,7 @@ fn short_chain_back(links: Links, start: Text, goal: Text) -> List<Text>? {
 }
 
 // Returns the first of the start's neighbors that's also one of the goal's.
-pub fn first_between(links: Links, start: Text, goal: Text) -> Text? {
+fn first_between(links: Links, start: Text, goal: Text) -> Text? {
   claim if result is some(middle) {
     is_linked(links, start, middle) and is_linked(links, goal, middle)
   }
@@ -43,4 +43,24 @@ pub fn first_between(links: Links, start: Text, goal: Text) -> Text? {
 
   if first == more.size { return none }
   more.key_at(first)
+}
+
+// Whether `via` may be between the ends of a chain of `count` links. This saves searching for a
+// name that's too far away to be on a short chain. On a longer one, any name may be.
+pub fn may_pass_through(links: Links, from: Text, via: Text, to: Text, count: Int) -> Bool {
+  proved require is_two_way(links)
+
+  claim every chain: List<Text> {
+    if is_chain(links, chain, from, to) and chain.size == count + 1 and chain.has(via) {
+      result or via == from or via == to
+    }
+  }
+
+  match count {
+    0 | 1 => false
+    2 => has_link(links, from, via) and has_link(links, via, to)
+    3 => (has_link(links, from, via) and first_between(links, via, to) is not none)
+      or (has_link(links, via, to) and first_between(links, from, via) is not none)
+    else => true
+  }
 }
