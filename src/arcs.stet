@@ -17,35 +17,54 @@ import ./systems { Ellipsoid }
 // The sine and cosine of a latitude on the auxiliary sphere.
 pub type Latitude = (F64, F64)
 
+// Where one point of the sphere is, on the axes at another.
+pub data Direction { east: F64, north: F64, up: F64 }
+
+// The direction to a point that's `eastward` degrees of longitude away.
+fn direction_by_degrees(from: Latitude, to: Latitude, eastward: F64) -> Direction {
+  ((sin_from, cos_from), (sin_to, cos_to)) = (from, to)
+  (sin_eastward, cos_eastward) = angles.sin_cos(eastward)
+  Direction {
+    east: cos_to * sin_eastward,
+    north: cos_from * sin_to - sin_from * cos_to * cos_eastward,
+    up: sin_from * sin_to + cos_from * cos_to * cos_eastward,
+  }
+}
+
 pub data Solution { distance: F64, initial_bearing: F64, final_bearing: F64 }
 
 // Measures the geodesic whose arc spans `on_sphere` degrees of longitude.
-pub fn measure(ellipsoid: Ellipsoid, from: Latitude, to: Latitude, on_sphere: F64) -> Solution {
-  (initial_bearing, final_bearing) = bearings(from, to, on_sphere)
+pub fn measure_by_degrees(
+  ellipsoid: Ellipsoid,
+  from: Latitude,
+  to: Latitude,
+  on_sphere: F64,
+) -> Solution {
+  ahead = direction_by_degrees(from, to, on_sphere)
+  back = direction_by_degrees(to, from, -on_sphere)
+  measure(ellipsoid, from, ahead, back)
+}
+
+// Measures a geodesic, given the direction from its start to its end and the direction back.
+pub fn measure(
+  ellipsoid: Ellipsoid,
+  from: Latitude,
+  ahead: Direction,
+  back: Direction,
+) -> Solution {
+  (initial_bearing, final_bearing) = bearings(from, ahead, back)
   Solution {
-    distance: ellipsoid.radius * Arc(from, to, on_sphere).length(ellipsoid),
+    distance: ellipsoid.radius * Arc.toward(from, ahead).length(ellipsoid),
     initial_bearing,
     final_bearing,
   }
 }
 
-// Returns the second point's east, north and up coordinates, on the axes at the first.
-fn direction(from: Latitude, to: Latitude, eastward: F64) -> (F64, F64, F64) {
-  ((sin_from, cos_from), (sin_to, cos_to)) = (from, to)
-  (sin_eastward, cos_eastward) = angles.sin_cos(eastward)
-  east = cos_to * sin_eastward
-  north = cos_from * sin_to - sin_from * cos_to * cos_eastward
-  up = sin_from * sin_to + cos_from * cos_to * cos_eastward
-  (east, north, up)
-}
-
 // Returns the bearings on leaving and on arriving, which are the same on the sphere and the globe.
-fn bearings(from: Latitude, to: Latitude, eastward: F64) -> (F64, F64) {
-  (east, north, up) = direction(from, to, eastward)
-  if east == 0.0 and north == 0.0 and up < 0.0 { return bearings_to_antipode(from) }
-
-  (back_east, back_north, _) = direction(to, from, -eastward)
-  (angles.bearing(east, north), angles.bearing(-back_east, -back_north))
+fn bearings(from: Latitude, ahead: Direction, back: Direction) -> (F64, F64) {
+  is_opposite = ahead.east == 0.0 and ahead.north == 0.0 and ahead.up < 0.0
+  if is_opposite { return bearings_to_antipode(from) }
+  (angles.bearing(ahead.east, ahead.north), angles.bearing(-back.east, -back.north))
 }
 
 // Several ways tie. This one goes over the north pole, or from a pole along longitude 0.
@@ -59,12 +78,12 @@ fn bearings_to_antipode(from: Latitude) -> (F64, F64) {
 pub data Arc { start: Latitude, east: F64, north: F64, angle: F64 }
 
 pub fn Arc.new(from: Latitude, to: Latitude, eastward: F64) -> Arc {
-  Arc.toward(from, direction(from, to, eastward))
+  Arc.toward(from, direction_by_degrees(from, to, eastward))
 }
 
-// The arc to a point with these east, north and up coordinates, on the axes at its start.
-pub fn Arc.toward(from: Latitude, end: (F64, F64, F64)) -> Arc {
-  (east, north, up) = end
+// The arc to the point that's in this direction from its start.
+pub fn Arc.toward(from: Latitude, end: Direction) -> Arc {
+  Direction { east, north, up } = end
   level = east.hypot(north)
   angle = level.atan2(up)
 

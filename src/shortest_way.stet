@@ -6,7 +6,7 @@
 // for. So the search is for the tangent of half of it, which keeps its digits at both ends.
 
 import ./angles
-import ./arcs { Arc, Latitude, Solution }
+import ./arcs { Arc, Direction, Latitude, Solution }
 import ./geocentric { reduced_latitude }
 import ./iteration { Limit, NotSettled, relative_miss }
 import ./systems { Ellipsoid }
@@ -33,24 +33,21 @@ pub fn solve(
 
   // A way along a meridian gains no longitude.
   if apart == 0.0 or apart == 180.0 or from_latitude.abs() == 90.0 or to_latitude.abs() == 90.0 {
-    return arcs.measure(ellipsoid, from, to, eastward)
+    return arcs.measure_by_degrees(ellipsoid, from, to, eastward)
   }
 
   // Any other gains some, and none gains faster than the equator.
   (low, high) = (half_tangent(apart), half_tangent(apart / ellipsoid.axis_ratio()))
   found = iteration.search(:geodesic, limit, low, high, tangent => {
-    needed = apart + arc_between(from, to, tangent).longitude_gain(ellipsoid)
+    arc = Arc.toward(from, direction_by_half_tangent(from, to, tangent))
+    needed = apart + arc.longitude_gain(ellipsoid)
     relative_miss(2.0 * tangent.atan().to_degrees(), needed)
   })
 
   signed = found.copysign(eastward)
-  (east, north, _) = direction(from, to, signed)
-  (back_east, back_north, _) = direction(to, from, -signed)
-  Solution {
-    distance: ellipsoid.radius * arc_between(from, to, signed).length(ellipsoid),
-    initial_bearing: angles.bearing(east, north),
-    final_bearing: angles.bearing(-back_east, -back_north),
-  }
+  ahead = direction_by_half_tangent(from, to, signed)
+  back = direction_by_half_tangent(to, from, -signed)
+  arcs.measure(ellipsoid, from, ahead, back)
 }
 
 fn half_tangent(degrees: F64) -> F64 {
@@ -59,13 +56,9 @@ fn half_tangent(degrees: F64) -> F64 {
   sin / cos
 }
 
-fn arc_between(from: Latitude, to: Latitude, tangent: F64) -> Arc {
-  Arc.toward(from, direction(from, to, tangent))
-}
-
-// Returns the second point's east, north and up coordinates, on the axes at the first. In terms of
-// half of the longitude between them, nothing cancels near the antipode.
-fn direction(from: Latitude, to: Latitude, tangent: F64) -> (F64, F64, F64) {
+// The direction to a point, given the tangent of half of the longitude to it. Unlike in
+// `arcs.direction_by_degrees`, nothing cancels near the antipode.
+fn direction_by_half_tangent(from: Latitude, to: Latitude, tangent: F64) -> Direction {
   ((sin_from, cos_from), (sin_to, cos_to)) = (from, to)
   sin_difference = cos_from * sin_to - sin_from * cos_to
   sin_sum = cos_from * sin_to + sin_from * cos_to
@@ -73,8 +66,9 @@ fn direction(from: Latitude, to: Latitude, tangent: F64) -> (F64, F64, F64) {
 
   cos_half = 1.0 / tangent.hypot(1.0)
   sin_half = tangent * cos_half
-  east = 2.0 * cos_to * sin_half * cos_half
-  north = sin_difference * cos_half * cos_half + lean * sin_half * sin_half
-  up = sin_from * sin_to + cos_from * cos_to * (cos_half - sin_half) * (cos_half + sin_half)
-  (east, north, up)
+  Direction {
+    east: 2.0 * cos_to * sin_half * cos_half,
+    north: sin_difference * cos_half * cos_half + lean * sin_half * sin_half,
+    up: sin_from * sin_to + cos_from * cos_to * (cos_half - sin_half) * (cos_half + sin_half),
+  }
 }

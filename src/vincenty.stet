@@ -22,5 +22,5 @@ pub fn solve(
     eastward + Arc(from, to, guess).longitude_gain(ellipsoid)
   })
 
-  arcs.measure(ellipsoid, from, to, on_sphere)
+  arcs.measure_by_degrees(ellipsoid, from, to, on_sphere)
 }
