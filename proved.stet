@@ -73,6 +73,17 @@ pub proof fn numbers_are_taken_back(position: Geographic) {
   ) returns again and again == position
 }
 
+// The polar axis is within its own tolerance, so what Centered.to_geographic claims covers it.
+pub proof fn tolerance_covers_the_axis(point: Centered) {
+  claim if point.x == 0.0 and point.y == 0.0 {
+    point.x.hypot(point.y) <= 1e-14 * max(point.system.ellipsoid.radius, point.z.abs())
+  }
+
+  // The prover can only work out a hypot of constants.
+  prove F64(0).hypot(0.0) == 0.0 and F64(0).hypot(-0.0) == 0.0
+  prove F64(-0.0).hypot(0.0) == 0.0 and F64(-0.0).hypot(-0.0) == 0.0
+}
+
 // A position comes back by the chain that it went out by, even if another is as short.
 pub proof fn way_back_is_the_reverse(shifts: Registry, from: System, to: System) {
   claim if shifts.chain(from, to) returns out and shifts.chain(to, from) returns back {

@@ -5,8 +5,9 @@ import ./angles { sin_cos }
 import ./iteration { Limit, NotSettled }
 import ./systems { Ellipsoid }
 
-// The fraction of a globe's size that's put down to rounding. On the Earth, it's 64 nanometers.
-pub const tolerance = 1e-14
+// The fraction of a globe's size that's put down to rounding, beside the polar axis, at the
+// greatest depth and in a view. On the Earth, it's 64 nanometers.
+pub const length_tolerance = 1e-14
 
 pub fn to_point(ellipsoid: Ellipsoid, latitude: F64, longitude: F64, height: F64) -> Vec3<F64> {
   (sin_latitude, cos_latitude) = sin_cos(latitude)
@@ -43,12 +44,12 @@ fn greatest_depth(ellipsoid: Ellipsoid, latitude: F64) -> F64 {
 pub fn is_too_deep(ellipsoid: Ellipsoid, latitude: F64, height: F64) -> Bool {
   // The greatest depth is least at the equator, so ordinary heights need no trigonometry.
   -height > ellipsoid.polar_radius() * ellipsoid.axis_ratio()
-    and -height - greatest_depth(ellipsoid, latitude) > tolerance * ellipsoid.radius
+    and -height - greatest_depth(ellipsoid, latitude) > length_tolerance * ellipsoid.radius
 }
 
 // Corrects a height that was measured from the nearest surface point. The true one never crosses
-// the equator's plane, but if the radius is below about 1e-309, floats are coarser than the
-// tolerance and rounding can take it too deep.
+// the equator's plane, but if the radius is below about 1e-309, floats are coarser than
+// `length_tolerance` and rounding can take it too deep.
 pub fn without_overshoot(ellipsoid: Ellipsoid, latitude: F64, height: F64) -> F64 {
   claim not is_too_deep(ellipsoid, latitude, result)
 
@@ -71,7 +72,7 @@ pub fn reaches_axis(ellipsoid: Ellipsoid, latitude: F64, height: F64) -> Bool {
 // that's `from_axis` away from the polar axis. If two are nearest, it's the northern one.
 pub fn latitude_and_height(ellipsoid: Ellipsoid, from_axis: F64, z: F64, limit: Limit) -> (F64, F64)
     fails NotSettled {
-  if is_on_axis(ellipsoid, from_axis, z) {
+  if is_within_axis_tolerance(ellipsoid, from_axis, z) {
     return (if z < 0.0 { -90.0 } else { 90.0 }, z.abs() - ellipsoid.polar_radius())
   }
 
@@ -89,12 +90,12 @@ pub fn latitude_and_height(ellipsoid: Ellipsoid, from_axis: F64, z: F64, limit: 
 
 // Rounding grows with the distance from the center. This close to the axis that's |z|, which unlike
 // a hypot can't overflow.
-fn is_on_axis(ellipsoid: Ellipsoid, from_axis: F64, z: F64) -> Bool {
-  from_axis <= tolerance * max(ellipsoid.radius, z.abs())
+fn is_within_axis_tolerance(ellipsoid: Ellipsoid, from_axis: F64, z: F64) -> Bool {
+  from_axis <= length_tolerance * max(ellipsoid.radius, z.abs())
 }
 
-// Whether the point is on the axis, or is in the equator's plane to within 1 part in 10^307. Its
-// latitude then needs no iteration.
+// Whether the point is within the axis's tolerance, or is in the equator's plane to within 1 part
+// in 10^307. Its latitude then needs no iteration.
 pub spec fn has_formula(ellipsoid: Ellipsoid, from_axis: F64, z: F64) -> Bool {
   squashed = z.abs() * ellipsoid.axis_ratio()
   core = ellipsoid.radius * ellipsoid.eccentricity_squared()

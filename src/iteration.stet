@@ -9,7 +9,7 @@ pub const default_limit = 1000
 
 // An iteration has settled once a step changes its value by no more than this fraction. That's a
 // few hundred times the rounding of a step, so rounding alone can't keep one from settling.
-const tolerance = 1e-13
+const settling_tolerance = 1e-13
 
 // What an iteration is looking for.
 pub type Goal = latitude | geodesic | waypoint
@@ -27,8 +27,8 @@ spec fn has_settled(value: F64, next: F64) -> Bool {
   value.is_finite() and (next - value).abs() <= 1e-13 * value.abs()
 }
 
-// Applies `step` until it leaves a value as it was, to within the tolerance, and returns that
-// value.
+// Applies `step` until it leaves a value as it was, to within `settling_tolerance`, and returns
+// that value.
 pub fn settle(goal: Goal, limit: Limit, start: F64, step: pure fn(F64) -> F64) -> F64
     fails NotSettled {
   claim if succeeds { has_settled(result, step(result)) }
@@ -49,15 +49,19 @@ pub fn settle(goal: Goal, limit: Limit, start: F64, step: pure fn(F64) -> F64) -
   var value = start
   for _ in 0..limit {
     next = take_step(value, step)
-    if value.is_finite() and (next - value).abs() <= tolerance * value.abs() { return value }
+    if value.is_finite() and (next - value).abs() <= settling_tolerance * value.abs() {
+      return value
+    }
+
     value = next
   }
 
   fail NotSettled { goal, limit }
 }
 
-// A search aims for a miss this small, so that a way that leads to a pole ends within the axis's
-// tolerance. Rounding can put that out of reach, and then `tolerance` has to do.
+// A search aims for a miss this small, so that a way that leads to a pole ends within
+// `geocentric.length_tolerance` of the axis. If rounding puts that out of reach, it accepts a miss
+// of up to `settling_tolerance`.
 const close_miss = 1e-15
 
 // Finds where `miss` passes through zero, between two bounds. `low` is above 0, unless it's the
@@ -81,7 +85,9 @@ pub fn search(goal: Goal, limit: Limit, low: F64, high: F64, miss: pure fn(F64) 
     missed = take_step(value, miss)
     if missed < 0.0 { below = value } else { above = value }
     is_cornered = above - below <= 4.0 * F64.epsilon() * above
-    if missed.abs() <= close_miss or (is_cornered and missed.abs() <= tolerance) { return value }
+    if missed.abs() <= close_miss or (is_cornered and missed.abs() <= settling_tolerance) {
+      return value
+    }
 
     // The secant method is quick once the bounds are close. Until then, or if it stalls, their
     // geometric mean is sure to make progress, even across hundreds of powers of ten.

@@ -118,7 +118,7 @@ pub fn Local.view(self) -> View fails Overflow {
 
 // Returns 0 for a length that could be just the rounding in lengths as large as `scale`.
 fn without_rounding(length: F64, scale: F64) -> F64 {
-  if length.abs() <= geocentric.tolerance * scale { 0.0 } else { length }
+  if length.abs() <= geocentric.length_tolerance * scale { 0.0 } else { length }
 }
 
 // Returns how `target` looks from here. If their systems differ, `shifts` has to connect them.

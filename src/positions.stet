@@ -67,8 +67,9 @@ fn geographic(take system: System, latitude: F64, longitude: F64, height: F64) -
   require -90.0 <= latitude <= 90.0, height.is_finite()
   proved require not geocentric.is_too_deep(system.ellipsoid, latitude, height)
 
-  is_on_axis = latitude.abs() == 90.0 or geocentric.reaches_axis(system.ellipsoid, latitude, height)
-  meridian = if is_on_axis { 0.0 } else { angles.wrap_longitude(longitude) }
+  loses_longitude =
+    latitude.abs() == 90.0 or geocentric.reaches_axis(system.ellipsoid, latitude, height)
+  meridian = if loses_longitude { 0.0 } else { angles.wrap_longitude(longitude) }
   Geographic { system, latitude, longitude: meridian, height }
 }
 
@@ -124,7 +125,6 @@ fn centered(take system: System, point: Vec3<F64>) -> Centered {
 pub fn Centered.to_geographic(self, limit: Limit = default_limit) -> Geographic
     fails NotSettled | Overflow {
   claim if succeeds { identical(result.system, @system) }
-  claim if succeeds and @x == 0.0 and @y == 0.0 { result.longitude == 0.0 }
 
   // A point that's only rounding away from the axis is a pole. That close to the axis, its distance
   // from the center is |z|.
@@ -149,10 +149,7 @@ pub fn Centered.to_geographic(self, limit: Limit = default_limit) -> Geographic
   (latitude, measured) = geocentric.latitude_and_height(@system.ellipsoid, from_axis, @z, limit)
   height = geocentric.without_overshoot(@system.ellipsoid, latitude, measured)
   if not height.is_finite() { fail Overflow {} }
-
-  // On the axis, atan2 would go by the signs of the zeros.
-  longitude = if @x == 0.0 and @y == 0.0 { 0.0 } else { @y.atan2(@x).to_degrees() }
-  geographic(@system, latitude, longitude, height)
+  geographic(@system, latitude, @y.atan2(@x).to_degrees(), height)
 }
 
 // Returns the same point in another system, by the chain that `shifts.chain` gives.

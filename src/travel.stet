@@ -57,7 +57,7 @@ fn end_of(arc: Arc) -> (Vec3<F64>, Vec3<F64>) {
 // Takes a point and a heading from the auxiliary sphere to the globe. x points to `meridian`.
 fn course_at(ellipsoid: Ellipsoid, point: Vec3<F64>, heading: Vec3<F64>, meridian: F64) -> Course {
   from_axis = point.x.hypot(point.y)
-  latitude = if from_axis <= geocentric.tolerance {
+  latitude = if from_axis <= geocentric.length_tolerance {
     F64(90).copysign(point.z)
   } else {
     point.z.atan2(ellipsoid.axis_ratio() * from_axis).to_degrees()
