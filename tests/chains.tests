@@ -1,20 +1,18 @@
-import ellipsoid { Conflict, Ellipsoid, Invalid, NotConnected, Registry, Shift, System }
-import ./helpers { wgs84 }
-
-fn system(name: Str, radius: F64 = 1.0) -> System { System(name, Ellipsoid(radius, 0.0)) }
+import ellipsoid { Conflict, Invalid, NotConnected, Registry, Shift, System }
+import ./helpers { Node, node_systems, sphere, wgs84 }
 
 // Each pair is two letters, which name two systems.
 fn registry_of(pairs: [Str]) -> Registry {
   var registry = Registry()
   for pair in pairs {
-    registry.register(system(pair[..1]), system(pair[1..]), Shift {})
+    registry.register(sphere(pair[..1]), sphere(pair[1..]), Shift {})
   }
 
   registry
 }
 
 fn letters(registry: Registry, from: Str, to: Str) -> Text {
-  registry.chain(system(from), system(to)).map(step => step.name).join("")
+  registry.chain(sphere(from), sphere(to)).map(step => step.name).join("")
 }
 
 test "the chain with the fewest shifts wins, whenever it was registered" {
@@ -65,29 +63,29 @@ test "a system is connected to itself without being registered" {
 test "systems with no chain between them are refused" {
   to = each("c", "z")
   expect letters(registry_of(["ab", "cd"]), "a", to) fails NotConnected { .. }
-  refusal = NotConnected { from: system("a"), to: system("c") }
+  refusal = NotConnected { from: sphere("a"), to: sphere("c") }
   expect "{refusal}" == "no chain of registered shifts connects a to c"
 }
 
 test "sharing a name with a registered system doesn't connect another" {
   registry = registry_of(["ab"])
-  expect registry.chain(system("a", 2.0), system(each("a", "b"))) fails NotConnected { .. }
-  expect registry.chain(system("b"), system("a", 2.0)) fails NotConnected { .. }
-  refusal = NotConnected { from: system("a"), to: system("a", 2.0) }
+  expect registry.chain(sphere("a", 2.0), sphere(each("a", "b"))) fails NotConnected { .. }
+  expect registry.chain(sphere("b"), sphere("a", 2.0)) fails NotConnected { .. }
+  refusal = NotConnected { from: sphere("a"), to: sphere("a", 2.0) }
   expect "{refusal}" == "two systems named a have different ellipsoids"
 }
 
 test "a shift that conflicts or is invalid is refused, and leaves nothing behind" {
   var registry = registry_of(["ab"])
-  (a, b, c) = (system("a"), system("b"), system("c"))
+  (a, b, c) = (sphere("a"), sphere("b"), sphere("c"))
   expect registry.register(c, c, Shift {}) fails Conflict.same_system("c")
   expect registry.register(a, b, Shift {}) fails Conflict.already_registered("a", "b")
   expect registry.register(b, a, Shift {}) fails Conflict.already_registered("b", "a")
-  expect registry.register(system("a", 2.0), c, Shift {}) fails Conflict.name_taken("a")
-  expect registry.register(c, system("a", 2.0), Shift {}) fails Conflict.name_taken("a")
-  expect registry.register(c, system("c", 2.0), Shift {}) fails Conflict.name_taken("c")
+  expect registry.register(sphere("a", 2.0), c, Shift {}) fails Conflict.name_taken("a")
+  expect registry.register(c, sphere("a", 2.0), Shift {}) fails Conflict.name_taken("a")
+  expect registry.register(c, sphere("c", 2.0), Shift {}) fails Conflict.name_taken("c")
   expect registry.register(a, c, Shift { scale_ppm: F64.nan() }) fails Invalid.shift
-  expect registry.register(a, system("c", 2.0), Shift {}) succeeds
+  expect registry.register(a, sphere("c", 2.0), Shift {}) succeeds
 }
 
 test "a preference doesn't make a chain longer" {
@@ -100,7 +98,7 @@ test "a preference doesn't make a chain longer" {
   )
 
   var registry = registry_of(pairs.words().list())
-  registry.prefer(system("p"))
+  registry.prefer(sphere("p"))
   expect letters(registry, "a", "z") == chain
 }
 
@@ -108,12 +106,10 @@ test "each side of the preferred system breaks its own tie" {
   var registry = registry_of(["xb", "xc", "cp", "bp", "pz"])
   expect letters(registry, "x", "z") == "xbpz"
   expect letters(registry, "x", "p") == "xcp"
-  registry.prefer(system("p"))
+  registry.prefer(sphere("p"))
   expect letters(registry, "x", "z") == "xcpz"
   expect letters(registry, "z", "x") == "zpcx"
 }
-
-type Node = Int where 0 <= it < 7
 
 // From `start`, takes the earliest registered shift that leads nearer to `goal`, until it's there.
 fn earliest_chain(
@@ -136,7 +132,7 @@ test "chains are as short as Floyd and Warshall say, and earlier shifts win a ti
   pairs: List<(Node, Node)>,
 ) {
   far = 99
-  systems = List.filled_by(7, node => system("{node}"))
+  systems = node_systems()
   var registry = Registry(), neighbors = List.filled(7, List<Node>())
   var hops = List.filled_by(7, a => List.filled_by(7, b => if a == b { 0 } else { far }))
   for (a, b) in pairs {
@@ -173,14 +169,14 @@ test "chains are as short as Floyd and Warshall say, and earlier shifts win a ti
 test "a preference picks among the shortest chains, and otherwise changes nothing" (
   pairs: List<(Node, Node)>,
 ) {
-  systems = List.filled_by(7, node => system("{node}"))
+  systems = node_systems()
   var plain = Registry()
   for (a, b) in pairs {
     plain.register(systems[a], systems[b], Shift {}) catch Conflict(_) {}
   }
 
   var registry = copy plain
-  for via in systems + [system("0", 2.0), system("unregistered")] {
+  for via in systems + [sphere("0", 2.0), sphere("unregistered")] {
     registry.prefer(via)
     for from in systems {
       for to in systems {

@@ -1,8 +1,19 @@
-import ellipsoid { Centered, Ellipsoid, Geographic, Registry, Shift, System, Waypoint }
+import ellipsoid { Centered, Ellipsoid, Geographic, Registry, Route, Shift, System, Waypoint }
 
 pub fn wgs84() -> System { System("WGS 84", Ellipsoid(6378137.0, 1.0 / 298.257223563)) }
 
 pub fn osgb36() -> System { System("OSGB36", Ellipsoid(6377563.396, 1.0 / 299.3249646)) }
+
+pub fn ed50() -> System { System("ED50", Ellipsoid(6378388.0, 1.0 / 297.0)) }
+
+pub fn ed50_to_wgs84() -> Shift { Shift { translation: [-87.0, -98.0, -121.0] } }
+
+// Holds just that shift.
+pub fn ed50_shifts() -> Registry {
+  var registry = Registry()
+  registry.register(ed50(), wgs84(), ed50_to_wgs84())
+  registry
+}
 
 // Holds the Ordnance Survey's published shift.
 pub fn british_shifts() -> Registry {
@@ -48,6 +59,14 @@ pub fn row_of_shifts(
 // A globe of radius 1.
 pub fn globe(flattening: F64) -> System { System("globe", Ellipsoid(1.0, flattening)) }
 
+// A system for tests that care about its name more than its shape.
+pub fn sphere(name: Str, radius: F64 = 1.0) -> System { System(name, Ellipsoid(radius, 0.0)) }
+
+// The route between two places, each given as a latitude and a longitude.
+pub fn route(system: System, from: (F64, F64), to: (F64, F64)) -> Route {
+  Geographic(system, from.0, from.1).route_to(Geographic(system, to.0, to.1))
+}
+
 pub fn degrees(whole: F64, minutes: F64, seconds: F64) -> F64 {
   whole + minutes / 60.0 + seconds / 3600.0
 }
@@ -77,3 +96,8 @@ pub data Place { latitude: LatitudeTenths, longitude: LongitudeTenths }
 pub fn Place.on(self, system: System, height: F64 = 0.0) -> Geographic {
   Geographic(system, F64(@latitude) / 10.0, F64(@longitude) / 10.0, height)
 }
+
+// The number of a system in a drawn registry. There are few, so that chains often tie.
+pub type Node = Int where 0 <= it < 7
+
+pub fn node_systems() -> List<System> { List.filled_by(7, node => sphere("{node}")) }

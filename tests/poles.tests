@@ -1,23 +1,21 @@
 // A pole stays a pole, though rounding leaves it a little off the axis.
 
 import ellipsoid { Centered, Ellipsoid, Geographic, Registry, Shift, System }
-import ./helpers { Percent, Place, UpToNinety, globe, row_of_shifts, wgs84 }
+import ./helpers { Percent, Place, UpToNinety, ed50, ed50_shifts, globe, row_of_shifts, wgs84 }
 
 test "ED50's north pole comes back from WGS 84, and keeps its bearings" {
-  ed50 = System("ED50", Ellipsoid(6378388.0, 1.0 / 297.0))
-  var registry = Registry()
-  registry.register(ed50, wgs84(), Shift { translation: [-87.0, -98.0, -121.0] })
+  registry = ed50_shifts()
 
-  there = Geographic(ed50, 90.0, 0.0).in_system(wgs84(), registry)
+  there = Geographic(ed50(), 90.0, 0.0).in_system(wgs84(), registry)
   expect there.latitude.is_near(89.9988267496, 1e-10)
   expect there.longitude.is_near(-131.5972302289, 1e-10)
   expect there.height.is_near(38.6332, 1e-4)
 
-  back = there.in_system(ed50, registry)
+  back = there.in_system(ed50(), registry)
   expect (back.latitude, back.longitude) == (90.0, 0.0)
   expect back.height.is_near(0.0, 1e-7)
 
-  way = back.geodesic_to(Geographic(ed50, 0.0, 0.0))
+  way = back.geodesic_to(Geographic(ed50(), 0.0, 0.0))
   expect way.distance.is_near(10002288.299, 1e-3) and way.initial_bearing == 180.0
 }
 
@@ -107,7 +105,7 @@ test "a pole comes back along 30 shifts that turn by up to a degree, or 5 with a
 
 // Here the tolerance and the round trip can't both hold, and the tolerance wins.
 test "a shift that's within only the other system's tolerance loses the pole" {
-  larger = System("larger", Ellipsoid(6378388.0, 1.0 / 297.0))
+  larger = System("larger", ed50().ellipsoid)
   var registry = Registry()
   registry.register(wgs84(), larger, Shift { translation: [0.0, 6.3782e-8, 0.0] })
   there = Geographic(wgs84(), 90.0, 0.0).in_system(larger, registry)

@@ -1,12 +1,10 @@
 import ellipsoid { Centered, Ellipsoid, Geographic, NotConnected, Registry, Shift, System }
-import ./helpers { gap, osgb36, wgs84 }
+import ./helpers { ed50, ed50_to_wgs84, gap, osgb36, wgs84 }
 
 fn etrs89() -> System { System("ETRS89", Ellipsoid(6378137.0, 1.0 / 298.257222101)) }
 
-fn ed50() -> System { System("ED50", Ellipsoid(6378388.0, 1.0 / 297.0)) }
-
 fn register_four(edit shifts: Registry) {
-  shifts.register(ed50(), wgs84(), Shift { translation: [-87.0, -98.0, -121.0] })
+  shifts.register(ed50(), wgs84(), ed50_to_wgs84())
   shifts.register(osgb36(), wgs84(), Shift { translation: [375.0, -111.0, 431.0] })
   shifts.register(ed50(), etrs89(), Shift { translation: [-84.0, -97.0, -117.0] })
   shifts.register(osgb36(), etrs89(), Shift { translation: [371.0, -112.0, 434.0] })

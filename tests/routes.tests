@@ -1,11 +1,5 @@
-import ellipsoid {
-  Ellipsoid, Geographic, NotConnected, NotSettled, Overflow, Registry, Route, Shift, System,
-}
-import ./helpers { Percent, Place, globe, is_at, wgs84 }
-
-fn route(system: System, from: (F64, F64), to: (F64, F64)) -> Route {
-  Geographic(system, from.0, from.1).route_to(Geographic(system, to.0, to.1))
-}
+import ellipsoid { Ellipsoid, Geographic, NotConnected, NotSettled, Overflow, Route, System }
+import ./helpers { Percent, Place, ed50, ed50_shifts, globe, is_at, route, wgs84 }
 
 fn measures(found: Route, length: F64, initial_bearing: F64, final_bearing: F64) -> Bool {
   found.length.is_near(length, 1e-3)
@@ -96,11 +90,9 @@ test "a route agrees with the surface distance, wherever that settles" (
 }
 
 test "a target in another system is shifted at its own height, or refused" {
-  ed50 = System("ED50", Ellipsoid(6378388.0, 1.0 / 297.0))
-  var shifts = Registry()
-  shifts.register(ed50, wgs84(), Shift { translation: [-87.0, -98.0, -121.0] })
+  shifts = ed50_shifts()
   geneva = Geographic(wgs84(), 46.2044, 6.1432, 425.0)
-  summit = Geographic(ed50, 45.8335, 6.8663, 4810.0)
+  summit = Geographic(ed50(), 45.8335, 6.8663, 4810.0)
 
   found = geneva.route_to(summit, shifts)
   expect found.system == wgs84() and found.length.is_near(69526.806, 1e-3)

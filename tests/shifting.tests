@@ -1,8 +1,8 @@
-import ellipsoid {
-  Centered, Conflict, Ellipsoid, Geographic, NotConnected, Overflow, Registry, Shift, System,
-}
+import ellipsoid { Centered, Conflict, Geographic, NotConnected, Overflow, Registry, Shift, System }
 import math { pi }
-import ./helpers { Place, british_shifts, degrees, gap, osgb36, row_of_shifts, wgs84 }
+import ./helpers {
+  Node, Place, british_shifts, degrees, gap, node_systems, osgb36, row_of_shifts, sphere, wgs84,
+}
 
 test "the Ordnance Survey's worked example goes from WGS 84 to OSGB36" {
   fix = Geographic(wgs84(), degrees(53.0, 36.0, 43.1653), -degrees(1.0, 39.0, 51.9920), 299.8)
@@ -40,10 +40,8 @@ test "a position is already in its own system" (place: Place) {
   expect start.to_centered().in_system(wgs84(), Registry()) == start.to_centered()
 }
 
-fn system(name: Str) -> System { System(name, Ellipsoid(1.0, 0.0)) }
-
 test "a chain's shifts are applied in order, until a shorter chain is registered" {
-  (a, b, c) = (system("a"), system("b"), system("c"))
+  (a, b, c) = (sphere("a"), sphere("b"), sphere("c"))
   var registry = Registry()
   registry.register(a, b, Shift { translation: [1.0, 0.0, 0.0] })
   registry.register(c, b, Shift { rotation_arcseconds: [0.0, 0.0, 90.0 * 3600.0] })
@@ -56,13 +54,13 @@ test "a chain's shifts are applied in order, until a shorter chain is registered
 }
 
 test "a shift keeps its numbers and its direction, whatever is registered after it" {
-  (from, to) = each((system("a"), system("b")), (system("b"), system("a")))
+  (from, to) = each((sphere("a"), sphere("b")), (sphere("b"), sphere("a")))
   var registry = Registry()
   registry.register(from, to, Shift { translation: [1.0, 2.0, 3.0], scale_ppm: 1e6 })
 
   other = Shift { translation: [7.0, 7.0, 7.0] }
-  registry.register(from, system("c"), other)
-  registry.register(system("c"), to, other)
+  registry.register(from, sphere("c"), other)
+  registry.register(sphere("c"), to, other)
   expect registry.register(from, to, other) fails Conflict.already_registered(from.name, to.name)
 
   expect Centered(from, 1.0, 1.0, 1.0).in_system(to, registry) == Centered(to, 3.0, 4.0, 5.0)
@@ -71,7 +69,7 @@ test "a shift keeps its numbers and its direction, whatever is registered after 
 
 test "every shift of a long chain is applied, in both directions" {
   count = each(3, 4, 1500)
-  systems = List.filled_by(count + 1, index => system("{index}"))
+  systems = List.filled_by(count + 1, index => sphere("{index}"))
   var registry = Registry()
   for i in 0..count {
     registry.register(systems[i], systems[i + 1], Shift { translation: [1.0, F64(i), 0.0] })
@@ -84,7 +82,7 @@ test "every shift of a long chain is applied, in both directions" {
 }
 
 test "every comparison takes its target along the whole chain" {
-  (a, b, c, d) = (system("a"), system("b"), system("c"), system("d"))
+  (a, b, c, d) = (sphere("a"), sphere("b"), sphere("c"), sphere("d"))
   var registry = Registry()
   registry.register(a, b, Shift { rotation_arcseconds: [0.0, 0.0, 20.0 * 3600.0] })
   registry.register(c, b, Shift { rotation_arcseconds: [0.0, 0.0, -30.0 * 3600.0] })
@@ -98,8 +96,6 @@ test "every comparison takes its target along the whole chain" {
   expect observer.look_at(target, registry).elevation.is_near(-45.0, 1e-13)
   expect observer.geodesic_to(target, registry).distance.is_near(pi / 2.0, 1e-14)
 }
-
-type Node = Int where 0 <= it < 7
 
 // A quarter turn about z, a doubling, and then a step along x and z. Their order matters, and
 // floats hold the results exactly.
@@ -117,7 +113,7 @@ fn Link.shift(self) -> Shift {
 fn hop(links: [Link], point: Centered, to: System) -> Centered {
   (x, y, z) = (point.x, point.y, point.z)
   for link in links {
-    ends = (system("{link.from}"), system("{link.to}"))
+    ends = (sphere("{link.from}"), sphere("{link.to}"))
     step = F64(link.step)
     if ends == (point.system, to) { return Centered(to, step - 2.0 * y, 2.0 * x, step + 2.0 * z) }
     if ends == (to, point.system) {
@@ -132,7 +128,7 @@ test "a position ends up where hopping along its chain takes it" (
   links: List<Link>,
   preferred: Node?,
 ) {
-  systems = List.filled_by(7, node => system("{node}"))
+  systems = node_systems()
   var registry = Registry()
   for link in links {
     // Only a pair's first link counts, both here and in `hop`.
@@ -153,7 +149,7 @@ test "a position ends up where hopping along its chain takes it" (
 }
 
 test "a round trip holds when two chains tie and disagree" {
-  (a, b, c, d) = (system("a"), system("b"), system("c"), system("d"))
+  (a, b, c, d) = (sphere("a"), sphere("b"), sphere("c"), sphere("d"))
   var registry = Registry()
   registry.register(a, b, Shift { translation: [1.0, 0.0, 0.0] })
   registry.register(a, c, Shift { translation: [0.0, 1.0, 0.0] })
@@ -172,25 +168,25 @@ test "the same ellipsoid doesn't connect two systems" {
 
 test "a shift that overflows is reported" {
   var registry = Registry()
-  registry.register(system("a"), system("b"), Shift { scale_ppm: 1e6 })
-  expect Centered(system("a"), 1e308, 0.0, 0.0).in_system(system("b"), registry) fails Overflow {}
+  registry.register(sphere("a"), sphere("b"), Shift { scale_ppm: 1e6 })
+  expect Centered(sphere("a"), 1e308, 0.0, 0.0).in_system(sphere("b"), registry) fails Overflow {}
 }
 
 // A search that went through all of these systems for each point would run out of time.
 test "points go to, from and through a hub quickly, however many other systems it has" {
-  hub = system("WGS 84")
+  hub = sphere("WGS 84")
   var registry = Registry()
-  for code in 0..10_000 { registry.register(system("EPSG:{code}"), hub, Shift {}) }
+  for code in 0..10_000 { registry.register(sphere("EPSG:{code}"), hub, Shift {}) }
 
   // Where a name sorts decides which end the search starts from.
-  (early, late) = (system("Amersfoort"), system("Zanderij"))
+  (early, late) = (sphere("Amersfoort"), sphere("Zanderij"))
   registry.register(early, hub, Shift { translation: [1.0, 0.0, 0.0] })
   registry.register(late, hub, Shift { translation: [5.0, 0.0, 0.0] })
 
   // Nor does a preference slow them, whether or not it's on the way.
-  registry.register(system("EPSG:9999"), system("Remote"), Shift {})
+  registry.register(sphere("EPSG:9999"), sphere("Remote"), Shift {})
   preferred = each("", "WGS 84", "Remote")
-  if preferred != "" { registry.prefer(system(preferred)) }
+  if preferred != "" { registry.prefer(sphere(preferred)) }
 
   for (from, to, step) in [(early, hub, 1.0), (late, hub, 5.0), (late, early, 4.0)] {
     for x in 0..10_000 {

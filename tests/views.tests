@@ -1,7 +1,7 @@
 // A view's angles leave out what's only rounding.
 
 import ellipsoid { Ellipsoid, Geographic, Local, Registry, Shift, System }
-import ./helpers { LatitudeTenths, Place, UpToNinety, wgs84 }
+import ./helpers { LatitudeTenths, Place, UpToNinety, ed50, ed50_shifts, wgs84 }
 
 test "due north has azimuth 0, and due south has 180" {
   (latitude, azimuth, range, elevation) =
@@ -32,10 +32,8 @@ test "a point straight overhead or underfoot has azimuth 0" {
 }
 
 test "the observer's own place in another system has angles of 0, and keeps its range" {
-  ed50 = System("ED50", Ellipsoid(6378388.0, 1.0 / 297.0))
-  var shifts = Registry()
-  shifts.register(ed50, wgs84(), Shift { translation: [-87.0, -98.0, -121.0] })
-  view = geneva().look_at(geneva().in_system(ed50, shifts), shifts)
+  shifts = ed50_shifts()
+  view = geneva().look_at(geneva().in_system(ed50(), shifts), shifts)
   expect (view.elevation, view.azimuth) == (0.0, 0.0)
   expect view.range.is_near(2e-9, 1e-9)
 }
@@ -110,7 +108,7 @@ test "a target at another height of the same place is straight up or down" (
 }
 
 test "no place has a direction from itself in another system" (place: Place, numbers: [i8; 7]) {
-  other = System("other", Ellipsoid(6378388.0, 1.0 / 297.0))
+  other = System("other", ed50().ellipsoid)
   var shifts = Registry()
   shifts.register(wgs84(), other, Shift {
     translation: [F64(numbers[0]), F64(numbers[1]), F64(numbers[2])],

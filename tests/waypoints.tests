@@ -1,9 +1,5 @@
 import ellipsoid { Ellipsoid, Geographic, Invalid, NotSettled, Route, System }
-import ./helpers { Percent, Place, UpToNinety, gap, globe, is_at, wgs84 }
-
-fn route(from: (F64, F64), to: (F64, F64)) -> Route {
-  Geographic(wgs84(), from.0, from.1).route_to(Geographic(wgs84(), to.0, to.1))
-}
+import ./helpers { Percent, Place, UpToNinety, gap, globe, is_at, route, wgs84 }
 
 fn atlantic() -> Route {
   Geographic(wgs84(), 51.47, -0.45, 25.0).route_to(Geographic(wgs84(), 40.64, -73.78, 4.0))
@@ -44,21 +40,21 @@ test "nearly opposite points have a halfway point, on the northern way if two ti
     ((0.0, 0.0), (0.0, 179.5), 34.122809329, 89.75),
     ((-20.0, 10.0), (20.0, -170.0), 70.184816760, 10.0),
   ] {
-    way = route(from, to)
+    way = route(wgs84(), from, to)
     halfway = way.waypoint_at(way.length / 2.0).position
     expect halfway.latitude.is_near(latitude, 1e-8) and halfway.longitude.is_near(longitude, 1e-8)
   }
 }
 
 test "a route over a pole has a waypoint there, with a bearing as on longitude 0" {
-  way = route((10.0, 50.0), (10.0, -130.0))
+  way = route(wgs84(), (10.0, 50.0), (10.0, -130.0))
   halfway = way.waypoint_at(way.length / 2.0)
   expect halfway.position == Geographic(wgs84(), 90.0, 0.0) and halfway.bearing.is_near(310.0, 1e-8)
 }
 
 test "a route from pole to pole runs along longitude 0" {
   (sense, bearing) = each((1.0, 180.0), (-1.0, 0.0))
-  way = route((sense * 90.0, 55.0), (sense * -90.0, 10.0))
+  way = route(wgs84(), (sense * 90.0, 55.0), (sense * -90.0, 10.0))
   found = way.waypoints(6e6)
   expect way.length.is_near(20003931.459, 1e-3) and found.size == 5
   for i, latitude in [90.0, 45.144317706, 0.0, -45.144317706, -90.0] {
@@ -67,7 +63,7 @@ test "a route from pole to pole runs along longitude 0" {
 }
 
 test "a route's waypoints cross the date line" {
-  way = route((-33.95, 151.18), (33.94, -118.41))
+  way = route(wgs84(), (-33.95, 151.18), (33.94, -118.41))
   expect way.length.is_near(12050382.738, 1e-3)
   expect way.initial_bearing.is_near(61.169616894, 1e-8)
   expect way.final_bearing.is_near(61.157447897, 1e-8)
@@ -114,7 +110,7 @@ test "a spacing must be finite and more than 0, and need at most a million legs"
 }
 
 test "a route from a point to itself has one leg, at any valid spacing" {
-  way = route((10.0, 20.0), (10.0, 20.0))
+  way = route(wgs84(), (10.0, 20.0), (10.0, 20.0))
   found = way.waypoints(each(5e-324, 1.0, F64.max_value()))
   expect found.size == 2
   for one in found {
