@@ -1,3 +1,4 @@
+import arrays
 import ellipsoid { Centered, Ellipsoid, Geographic, Registry, Route, Shift, System, Waypoint }
 
 pub fn wgs84() -> System { System("WGS 84", Ellipsoid(6378137.0, 1.0 / 298.257223563)) }
@@ -27,24 +28,34 @@ pub fn british_shifts() -> Registry {
   registry
 }
 
+// A shift's seven numbers as they're drawn, from -128 to 127. Each test chooses their units.
+pub data DrawnShift { translation: [i8; 3], rotation: [i8; 3], scale: i8 }
+
+pub fn DrawnShift.in_units(self, meters: F64, arcseconds: F64, ppm: F64) -> Shift {
+  Shift {
+    translation: arrays.map(@translation, units => meters * F64(units)),
+    rotation_arcseconds: arrays.map(@rotation, units => arcseconds * F64(units)),
+    scale_ppm: ppm * F64(@scale),
+  }
+}
+
+// Units for a drawn turn, in arcseconds. Its three angles of up to 128 units make one turn of up to
+// 128 * sqrt(3), or 222 units. So these reach 22 arcseconds, just under a degree, and 308 degrees.
+pub const slight_turns = 0.1
+pub const turns_up_to_a_degree = 16.0
+pub const any_turns = 5000.0
+
 // Links `count` more systems to `first` in a row, and returns the last of them with their registry.
-// Each link is the same shift, so that its rounding adds up and doesn't cancel. Its turn is at most
-// 222 times `arcseconds`.
+// Each link is the same shift, so that its rounding adds up and doesn't cancel.
 pub fn row_of_shifts(
   first: System,
   count: Int,
-  numbers: [i8; 7],
-  arcseconds: F64,
+  drawn: DrawnShift,
+  turn_unit: F64,
 ) -> (System, Registry) {
-  shift = Shift {
-    translation: [7.7 * F64(numbers[0]), 7.7 * F64(numbers[1]), 7.7 * F64(numbers[2])],
-    rotation_arcseconds: [
-      arcseconds * F64(numbers[3]),
-      arcseconds * F64(numbers[4]),
-      arcseconds * F64(numbers[5]),
-    ],
-    scale_ppm: F64(numbers[6]),
-  }
+  // This moves up to about a kilometer along each axis, as published shifts do. It isn't a whole
+  // number of meters, which could be added without rounding.
+  shift = drawn.in_units(meters: 7.7, arcseconds: turn_unit, ppm: 1.0)
 
   var registry = Registry(), last = first
   for step in 0..count {

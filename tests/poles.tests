@@ -1,7 +1,10 @@
 // A pole stays a pole, though rounding leaves it a little off the axis.
 
 import ellipsoid { Centered, Ellipsoid, Geographic, Registry, Shift, System }
-import ./helpers { Percent, Place, UpToNinety, ed50, ed50_shifts, globe, row_of_shifts, wgs84 }
+import ./helpers {
+  DrawnShift, Percent, Place, UpToNinety, any_turns, ed50, ed50_shifts, globe, row_of_shifts,
+  slight_turns, turns_up_to_a_degree, wgs84,
+}
 
 test "ED50's north pole comes back from WGS 84, and keeps its bearings" {
   registry = ed50_shifts()
@@ -69,19 +72,16 @@ test "a pole comes back from any frame on the surface" (origin: Place, f: UpToNi
 }
 
 test "a pole comes back from any system that's placed nearby" (
-  numbers: [i8; 8],
+  drawn: DrawnShift,
+  wider: i8,
   f: UpToNinety,
   other_f: UpToNinety,
 ) {
   home = System("home", Ellipsoid(6378137.0, F64(f) / 100.0))
   for size in [1e-9, 1e-3, 1.0, 100.0] {
-    away = System("away", Ellipsoid(6378137.0 + size * F64(numbers[0]), F64(other_f) / 100.0))
+    away = System("away", Ellipsoid(6378137.0 + size * F64(wider), F64(other_f) / 100.0))
     var registry = Registry()
-    registry.register(home, away, Shift {
-      translation: [size * F64(numbers[1]), size * F64(numbers[2]), size * F64(numbers[3])],
-      rotation_arcseconds: [size * F64(numbers[4]), size * F64(numbers[5]), size * F64(numbers[6])],
-      scale_ppm: size * F64(numbers[7]),
-    })
+    registry.register(home, away, drawn.in_units(meters: size, arcseconds: size, ppm: size))
 
     for pole in poles(home) {
       expect is_same_pole(pole.in_system(away, registry).in_system(home, registry), pole)
@@ -90,12 +90,12 @@ test "a pole comes back from any system that's placed nearby" (
 }
 
 test "a pole comes back along 30 shifts that turn by up to a degree, or 5 with any turns" (
-  numbers: [i8; 7],
+  drawn: DrawnShift,
   f: UpToNinety,
 ) {
   home = System("home", Ellipsoid(6378137.0, F64(f) / 100.0))
-  for (count, arcseconds) in [(30, 0.1), (30, 16.0), (5, 5000.0)] {
-    (away, registry) = row_of_shifts(home, count, numbers, arcseconds)
+  for (count, turn_unit) in [(30, slight_turns), (30, turns_up_to_a_degree), (5, any_turns)] {
+    (away, registry) = row_of_shifts(home, count, drawn, turn_unit)
     for pole in poles(home) {
       back = pole.in_system(away, registry).in_system(home, registry)
       expect (back.latitude, back.longitude) == (pole.latitude, 0.0)

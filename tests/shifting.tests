@@ -1,7 +1,8 @@
 import ellipsoid { Centered, Conflict, Geographic, NotConnected, Overflow, Registry, Shift, System }
 import math { pi }
 import ./helpers {
-  Node, Place, british_shifts, degrees, gap, node_systems, osgb36, row_of_shifts, sphere, wgs84,
+  DrawnShift, Node, Place, british_shifts, degrees, gap, node_systems, osgb36, row_of_shifts,
+  slight_turns, sphere, turns_up_to_a_degree, wgs84,
 }
 
 test "the Ordnance Survey's worked example goes from WGS 84 to OSGB36" {
@@ -24,11 +25,11 @@ test "a position that goes to another system and back hasn't moved" (place: Plac
 
 test "a round trip along 4 shifts that turn by up to a degree is within 20 nanometers" (
   place: Place,
-  numbers: [i8; 7],
+  drawn: DrawnShift,
 ) {
   start = place.on(wgs84(), 100.0)
-  for arcseconds in [0.1, 16.0] {
-    (away, registry) = row_of_shifts(wgs84(), 4, numbers, arcseconds)
+  for turn_unit in [slight_turns, turns_up_to_a_degree] {
+    (away, registry) = row_of_shifts(wgs84(), 4, drawn, turn_unit)
     back = start.in_system(away, registry).in_system(wgs84(), registry)
     expect gap(back.to_centered(), start.to_centered()) < 2e-8
   }

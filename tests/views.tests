@@ -1,7 +1,7 @@
 // A view's angles leave out what's only rounding.
 
-import ellipsoid { Ellipsoid, Geographic, Local, Registry, Shift, System }
-import ./helpers { LatitudeTenths, Place, UpToNinety, ed50, ed50_shifts, wgs84 }
+import ellipsoid { Ellipsoid, Geographic, Local, Registry, System }
+import ./helpers { DrawnShift, LatitudeTenths, Place, UpToNinety, ed50, ed50_shifts, wgs84 }
 
 test "due north has azimuth 0, and due south has 180" {
   (latitude, azimuth, range, elevation) =
@@ -107,14 +107,10 @@ test "a target at another height of the same place is straight up or down" (
   }
 }
 
-test "no place has a direction from itself in another system" (place: Place, numbers: [i8; 7]) {
+test "no place has a direction from itself in another system" (place: Place, drawn: DrawnShift) {
   other = System("other", ed50().ellipsoid)
   var shifts = Registry()
-  shifts.register(wgs84(), other, Shift {
-    translation: [F64(numbers[0]), F64(numbers[1]), F64(numbers[2])],
-    rotation_arcseconds: [F64(numbers[3]), F64(numbers[4]), F64(numbers[5])],
-    scale_ppm: F64(numbers[6]),
-  })
+  shifts.register(wgs84(), other, drawn.in_units(meters: 1.0, arcseconds: 1.0, ppm: 1.0))
 
   for observer in column(place, wgs84()) {
     view = observer.look_at(observer.in_system(other, shifts), shifts)
