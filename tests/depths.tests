@@ -63,7 +63,8 @@ test "a depth that's accepted is the distance to the nearest surface" (place: Pl
   }
 }
 
-// The ticket's formula, with 1 - e^2 written as (b / a)^2 so that it's accurate on a flat globe.
+// The greatest depth, which README.md gives as radius * (1 - e^2) / sqrt(1 - e^2 sin^2). Here
+// 1 - e^2 is written as (b / a)^2, so that it's accurate on a flat globe.
 fn depth_of_plane(ellipsoid: Ellipsoid, latitude: F64) -> F64 {
   (sin, cos) = (latitude.to_radians().sin(), (90.0 - latitude.abs()).to_radians().sin())
   squared = (1.0 - ellipsoid.flattening).powi(2)

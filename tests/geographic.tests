@@ -49,32 +49,6 @@ test "it settles where the nearest point is about to leave the equator" {
   }
 }
 
-test "a point on the polar axis gets longitude 0, whatever the signs of its zeros" {
-  system = globe(0.25)
-  (x, y) = (each(0.0, -0.0), each(0.0, -0.0))
-  expect Centered(system, x, y, 2.0).to_geographic() == Geographic(system, 90.0, 0.0, 1.25)
-  expect Centered(system, x, y, -0.5).to_geographic() == Geographic(system, -90.0, 0.0, -0.25)
-  expect Centered(system, x, y, 0.0).to_geographic() == Geographic(system, 90.0, 0.0, -0.75)
-}
-
-test "beside the axis, rounding never takes a latitude past 90" {
-  for step in 1..2000 {
-    found = Centered(wgs84(), 0.0, F64(step) * 1e-11, 6.4e6).to_geographic()
-    expect 90.0 - 1e-12 < found.latitude <= 90.0
-    expect found.longitude == if found.latitude == 90.0 { 0.0 } else { 90.0 }
-  }
-}
-
-test "just outside the axis's tolerance, rounding never takes a latitude past 90" {
-  system = globe(each(0.9, 0.99, 0.999))
-  for step in 1001..3000 {
-    found =
-      Centered(system, 0.0, F64(step) * 1e-17, system.ellipsoid.polar_radius()).to_geographic()
-    expect 90.0 - 1e-12 < found.latitude <= 90.0
-    expect found.longitude == if found.latitude == 90.0 { 0.0 } else { 90.0 }
-  }
-}
-
 test "the far side is longitude 180, and not -180" {
   expect Centered(wgs84(), -7e6, each(0.0, -0.0), 0.0).to_geographic().longitude == 180.0
 }

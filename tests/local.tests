@@ -1,4 +1,4 @@
-import ellipsoid { Centered, Geographic, Invalid, Local, NotConnected, Overflow, View }
+import ellipsoid { Centered, Geographic, Invalid, Local, NotConnected, Overflow }
 import ./helpers { Percent, Place, british_shifts, degrees, gap, globe, osgb36, wgs84 }
 
 test "the EPSG's worked example has its published local coordinates" {
@@ -47,47 +47,16 @@ test "a frame at a pole is turned as if on longitude 0" {
   expect Geographic(globe(0.0), 0.0, 0.0).to_local(pole) == Local(pole, 0.0, -1.0, -1.0)
 }
 
-test "a point a quarter of the way round a sphere is 45 degrees below the horizon" {
-  view = Geographic(globe(0.0), 0.0, 0.0).look_at(Geographic(globe(0.0), 0.0, -90.0))
-  expect view == View { system: globe(0.0), range: F64(2).sqrt(), elevation: -45.0, azimuth: 270.0 }
-}
-
-test "the range is the straight distance" (from: Place, to: Place) {
-  (observer, target) = (from.on(wgs84()), to.on(wgs84(), 4e5))
-  view = observer.look_at(target)
-  expect view.range.is_near(gap(observer.to_centered(), target.to_centered()), 2e-8)
-  expect -90.0 <= view.elevation <= 90.0 and 0.0 <= view.azimuth < 360.0
-}
-
-test "following a view's angles for its range leads to the point" (east: i8, north: i8, up: i8) {
-  view = Local(Geographic(wgs84(), 10.0, 20.0), F64(east), F64(north), F64(up)).view()
-  (elevation, azimuth) = (view.elevation.to_radians(), view.azimuth.to_radians())
-  expect (view.range * elevation.cos() * azimuth.sin()).is_near(F64(east), 1e-12)
-  expect (view.range * elevation.cos() * azimuth.cos()).is_near(F64(north), 1e-12)
-  expect (view.range * elevation.sin()).is_near(F64(up), 1e-12)
-}
-
-test "a point overhead has elevation 90, and the observer's own place has 0" {
-  here = Geographic(wgs84(), -33.0, -151.0)
-  expect here.look_at(Geographic(wgs84(), -33.0, -151.0, 4e5)).elevation.is_near(90.0, 1e-11)
-  expect here.look_at(here) == View { system: wgs84(), range: 0.0, elevation: 0.0, azimuth: 0.0 }
-}
-
-test "a target in another system is shifted to the observer's, or refused" {
-  observer = Geographic(osgb36(), 51.4778, 0.0)
-  target = Local(observer, 300.0, 400.0, 0.0).to_geographic().in_system(wgs84(), british_shifts())
-  view = observer.look_at(target, british_shifts())
-  expect view.system == osgb36() and view.range.is_near(500.0, 1e-8)
-
-  expect observer.look_at(target) fails NotConnected { .. }
-  expect target.to_local(observer) fails NotConnected { .. }
-  expect target.to_centered().to_local(observer) fails NotConnected { .. }
+test "a point in another system is refused without a shift" {
+  origin = Geographic(osgb36(), 51.4778, 0.0)
+  point = Local(origin, 300.0, 400.0, 0.0).to_geographic().in_system(wgs84(), british_shifts())
+  expect point.to_local(origin) fails NotConnected { .. }
+  expect point.to_centered().to_local(origin) fails NotConnected { .. }
 }
 
 test "offsets that aren't finite, or don't stay so, are reported" {
   origin = Geographic(wgs84(), 0.0, 45.0)
   expect Local(origin, 0.0, 0.0, F64.nan()) fails Invalid.coordinate
-  expect Local(origin, 1.5e308, 0.0, 1.5e308).view() fails Overflow {}
   expect Local(origin, 1.5e308, 0.0, 1.5e308).to_centered() fails Overflow {}
   expect Centered(wgs84(), 1.5e308, 1.5e308, 0.0).to_local(origin) fails Overflow {}
 }

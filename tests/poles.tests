@@ -1,9 +1,49 @@
-// A pole stays a pole, though rounding leaves it a little off the axis.
+// The polar axis and its tolerance, which keeps a pole a pole though rounding moves it a little.
 
 import ellipsoid { Centered, Ellipsoid, Geographic, Registry, Shift, System }
 import ./helpers {
   DrawnShift, Percent, Place, UpToNinety, any_turns, ed50, ed50_shifts, globe, row_of_shifts,
   slight_turns, turns_up_to_a_degree, wgs84,
+}
+
+test "a point on the polar axis gets longitude 0, whatever the signs of its zeros" {
+  system = globe(0.25)
+  (x, y) = (each(0.0, -0.0), each(0.0, -0.0))
+  expect Centered(system, x, y, 2.0).to_geographic() == Geographic(system, 90.0, 0.0, 1.25)
+  expect Centered(system, x, y, -0.5).to_geographic() == Geographic(system, -90.0, 0.0, -0.25)
+  expect Centered(system, x, y, 0.0).to_geographic() == Geographic(system, 90.0, 0.0, -0.75)
+}
+
+test "on the Earth, every point within 20 nanometers of the axis is a pole" {
+  for step in 1..2000 {
+    found = Centered(wgs84(), 0.0, F64(step) * 1e-11, 6.4e6).to_geographic()
+    expect (found.latitude, found.longitude) == (90.0, 0.0)
+  }
+}
+
+test "just outside the axis's tolerance, rounding never takes a latitude past 90" {
+  system = globe(each(0.9, 0.99, 0.999))
+  for step in 1001..3000 {
+    found =
+      Centered(system, 0.0, F64(step) * 1e-17, system.ellipsoid.polar_radius()).to_geographic()
+    expect 90.0 - 1e-12 < found.latitude <= 90.0
+    expect found.longitude == if found.latitude == 90.0 { 0.0 } else { 90.0 }
+  }
+}
+
+test "the axis takes in points 64 nanometers away at the surface, and more far above it" {
+  (inside, outside, z) = each((5e-8, 1e-7, 6356752.0), (3e-7, 5e-7, 4e7))
+  on_axis = Centered(wgs84(), 0.0, inside, z).to_geographic()
+  expect (on_axis.latitude, on_axis.longitude) == (90.0, 0.0)
+
+  beside = Centered(wgs84(), 0.0, outside, z).to_geographic()
+  expect beside.latitude < 90.0 and beside.longitude == 90.0
+}
+
+test "a latitude and longitude that are given beside the axis are kept" {
+  given = Geographic(wgs84(), 89.99999999999999, 48.0)
+  expect (given.latitude, given.longitude) == (89.99999999999999, 48.0)
+  expect given.in_system(wgs84(), Registry()) == given
 }
 
 test "ED50's north pole comes back from WGS 84, and keeps its bearings" {
@@ -27,21 +67,6 @@ test "the south pole comes back from a distant local frame" {
   back = pole.to_local(Geographic(wgs84(), -50.0, 40.0)).to_geographic()
   expect (back.latitude, back.longitude) == (-90.0, 0.0)
   expect back.height.is_near(2835.0, 1e-7)
-}
-
-test "the axis takes in points 64 nanometers away at the surface, and more far above it" {
-  (inside, outside, z) = each((5e-8, 1e-7, 6356752.0), (3e-7, 5e-7, 4e7))
-  on_axis = Centered(wgs84(), 0.0, inside, z).to_geographic()
-  expect (on_axis.latitude, on_axis.longitude) == (90.0, 0.0)
-
-  beside = Centered(wgs84(), 0.0, outside, z).to_geographic()
-  expect beside.latitude < 90.0 and beside.longitude == 90.0
-}
-
-test "a latitude and longitude that are given beside the axis are kept" {
-  given = Geographic(wgs84(), 89.99999999999999, 48.0)
-  expect (given.latitude, given.longitude) == (89.99999999999999, 48.0)
-  expect given.in_system(wgs84(), Registry()) == given
 }
 
 // Both poles, at heights from just under the surface to far above it.

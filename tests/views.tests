@@ -1,15 +1,48 @@
-// A view's angles leave out what's only rounding.
+// How one point looks from another.
 
-import ellipsoid { Ellipsoid, Geographic, Local, Registry, System }
-import ./helpers { DrawnShift, LatitudeTenths, Place, UpToNinety, ed50, ed50_shifts, wgs84 }
+import ellipsoid { Ellipsoid, Geographic, Local, NotConnected, Overflow, Registry, System, View }
+import ./helpers {
+  DrawnShift, LatitudeTenths, Place, UpToNinety, british_shifts, ed50, ed50_shifts, gap, globe,
+  osgb36, wgs84,
+}
 
-test "due north has azimuth 0, and due south has 180" {
-  (latitude, azimuth, range, elevation) =
-    each((11.0, 0.0, 110609.783, -0.500005235), (9.0, 180.0, 110603.152, -0.499995244))
+test "a point a quarter of the way round a sphere is 45 degrees below the horizon" {
+  view = Geographic(globe(0.0), 0.0, 0.0).look_at(Geographic(globe(0.0), 0.0, -90.0))
+  expect view == View { system: globe(0.0), range: F64(2).sqrt(), elevation: -45.0, azimuth: 270.0 }
+}
 
-  view = Geographic(wgs84(), 10.0, 20.0).look_at(Geographic(wgs84(), latitude, 20.0))
-  expect view.azimuth == azimuth
-  expect view.range.is_near(range, 1e-3) and view.elevation.is_near(elevation, 1e-9)
+test "the range is the straight distance" (from: Place, to: Place) {
+  (observer, target) = (from.on(wgs84()), to.on(wgs84(), 4e5))
+  view = observer.look_at(target)
+  expect view.range.is_near(gap(observer.to_centered(), target.to_centered()), 2e-8)
+  expect -90.0 <= view.elevation <= 90.0 and 0.0 <= view.azimuth < 360.0
+}
+
+test "following a view's angles for its range leads to the point" (east: i8, north: i8, up: i8) {
+  view = Local(Geographic(wgs84(), 10.0, 20.0), F64(east), F64(north), F64(up)).view()
+  (elevation, azimuth) = (view.elevation.to_radians(), view.azimuth.to_radians())
+  expect (view.range * elevation.cos() * azimuth.sin()).is_near(F64(east), 1e-12)
+  expect (view.range * elevation.cos() * azimuth.cos()).is_near(F64(north), 1e-12)
+  expect (view.range * elevation.sin()).is_near(F64(up), 1e-12)
+}
+
+test "a point overhead has elevation 90, and the observer's own place has 0" {
+  here = Geographic(wgs84(), -33.0, -151.0)
+  expect here.look_at(Geographic(wgs84(), -33.0, -151.0, 4e5)).elevation.is_near(90.0, 1e-11)
+  expect here.look_at(here) == View { system: wgs84(), range: 0.0, elevation: 0.0, azimuth: 0.0 }
+}
+
+test "a target in another system is shifted to the observer's, or refused" {
+  observer = Geographic(osgb36(), 51.4778, 0.0)
+  target = Local(observer, 300.0, 400.0, 0.0).to_geographic().in_system(wgs84(), british_shifts())
+  view = observer.look_at(target, british_shifts())
+  expect view.system == osgb36() and view.range.is_near(500.0, 1e-8)
+  expect observer.look_at(target) fails NotConnected { .. }
+}
+
+test "a range that doesn't fit a float is reported" {
+  origin = Geographic(wgs84(), 0.0, 45.0)
+  expect Local(origin, 1.5e308, 0.0, 1.5e308).view() fails Overflow {}
 }
 
 test "a view from a pole is as on longitude 0" {
@@ -20,6 +53,17 @@ test "a view from a pole is as on longitude 0" {
   south = Geographic(wgs84(), -90.0, 55.0, 2835.0).look_at(Geographic(wgs84(), -89.0, 30.0))
   expect south.range.is_near(111753.150, 1e-3)
   expect south.elevation.is_near(-1.953603296, 1e-8) and south.azimuth.is_near(30.0, 1e-8)
+}
+
+// The rest are about how a view's angles leave out what's only rounding.
+
+test "due north has azimuth 0, and due south has 180" {
+  (latitude, azimuth, range, elevation) =
+    each((11.0, 0.0, 110609.783, -0.500005235), (9.0, 180.0, 110603.152, -0.499995244))
+
+  view = Geographic(wgs84(), 10.0, 20.0).look_at(Geographic(wgs84(), latitude, 20.0))
+  expect view.azimuth == azimuth
+  expect view.range.is_near(range, 1e-3) and view.elevation.is_near(elevation, 1e-9)
 }
 
 fn geneva(height: F64 = 425.0) -> Geographic { Geographic(wgs84(), 46.2044, 6.1432, height) }
