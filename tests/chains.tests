@@ -1,19 +1,5 @@
 import ellipsoid { Conflict, Invalid, NotConnected, Registry, Shift, System }
-import ./helpers { Node, node_systems, sphere, wgs84 }
-
-// Each pair is two letters, which name two systems.
-fn registry_of(pairs: [Str]) -> Registry {
-  var registry = Registry()
-  for pair in pairs {
-    registry.register(sphere(pair[..1]), sphere(pair[1..]), Shift {})
-  }
-
-  registry
-}
-
-fn letters(registry: Registry, from: Str, to: Str) -> Text {
-  registry.chain(sphere(from), sphere(to)).map(step => step.name).join("")
-}
+import ./helpers { Node, letters, node_systems, registry_of, sphere, wgs84 }
 
 test "the chain with the fewest shifts wins, whenever it was registered" {
   expect letters(registry_of(["ab", "bc", "cd"]), "a", "d") == "abcd"
@@ -88,29 +74,6 @@ test "a shift that conflicts or is invalid is refused, and leaves nothing behind
   expect registry.register(a, sphere("c", 2.0), Shift {}) succeeds
 }
 
-test "a preference doesn't make a chain longer" {
-  (pairs, chain) = each(
-    ("ap pz az", "az"),
-    ("ab bz ap pq qz", "abz"),
-    ("ab bc cz ap pq qr rz", "abcz"),
-    ("ab bc cz bp", "abcz"),
-    ("ab bc cz pq", "abcz"),
-  )
-
-  var registry = registry_of(pairs.words().list())
-  registry.prefer(sphere("p"))
-  expect letters(registry, "a", "z") == chain
-}
-
-test "each side of the preferred system breaks its own tie" {
-  var registry = registry_of(["xb", "xc", "cp", "bp", "pz"])
-  expect letters(registry, "x", "z") == "xbpz"
-  expect letters(registry, "x", "p") == "xcp"
-  registry.prefer(sphere("p"))
-  expect letters(registry, "x", "z") == "xcpz"
-  expect letters(registry, "z", "x") == "zpcx"
-}
-
 // From `start`, takes the earliest registered shift that leads nearer to `goal`, until it's there.
 fn earliest_chain(
   neighbors: [List<Node>],
@@ -161,33 +124,6 @@ test "chains are as short as Floyd and Warshall say, and earlier shifts win a ti
           chain = earliest_chain(neighbors, hops, a, b)
           expect registry.chain(from, to) == chain.map(node => systems[node])
         }
-      }
-    }
-  }
-}
-
-test "a preference picks among the shortest chains, and otherwise changes nothing" (
-  pairs: List<(Node, Node)>,
-) {
-  systems = node_systems()
-  var plain = Registry()
-  for (a, b) in pairs {
-    plain.register(systems[a], systems[b], Shift {}) catch Conflict(_) {}
-  }
-
-  var registry = copy plain
-  for via in systems + [sphere("0", 2.0), sphere("unregistered")] {
-    registry.prefer(via)
-    for from in systems {
-      for to in systems {
-        usual = plain.chain(from, to) catch NotConnected(report) {
-          expect registry.chain(from, to) fails report
-          continue
-        }
-
-        through = (plain.chain(from, via) + plain.chain(via, to)[1..]) catch _ { List<System>() }
-        expect registry.chain(from, to) == if through.size == usual.size { through } else { usual }
-        expect registry.chain(to, from) == registry.chain(from, to).reversed()
       }
     }
   }

@@ -73,6 +73,21 @@ pub fn globe(flattening: F64) -> System { System("globe", Ellipsoid(1.0, flatten
 // A system for tests that care about its name more than its shape.
 pub fn sphere(name: Str, radius: F64 = 1.0) -> System { System(name, Ellipsoid(radius, 0.0)) }
 
+// Each pair is two letters, which name two systems.
+pub fn registry_of(pairs: [Str]) -> Registry {
+  var registry = Registry()
+  for pair in pairs {
+    registry.register(sphere(pair[..1]), sphere(pair[1..]), Shift {})
+  }
+
+  registry
+}
+
+// The chain between two systems of such a registry, as a word.
+pub fn letters(registry: Registry, from: Str, to: Str) -> Text {
+  registry.chain(sphere(from), sphere(to)).map(step => step.name).join("")
+}
+
 // The route between two places, each given as a latitude and a longitude.
 pub fn route(system: System, from: (F64, F64), to: (F64, F64)) -> Route {
   Geographic(system, from.0, from.1).route_to(Geographic(system, to.0, to.1))

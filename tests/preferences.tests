@@ -1,5 +1,9 @@
-import ellipsoid { Centered, Ellipsoid, Geographic, NotConnected, Registry, Shift, System }
-import ./helpers { ed50, ed50_to_wgs84, gap, osgb36, wgs84 }
+import ellipsoid {
+  Centered, Conflict, Ellipsoid, Geographic, NotConnected, Registry, Shift, System,
+}
+import ./helpers {
+  Node, ed50, ed50_to_wgs84, gap, letters, node_systems, osgb36, registry_of, sphere, wgs84,
+}
 
 fn etrs89() -> System { System("ETRS89", Ellipsoid(6378137.0, 1.0 / 298.257222101)) }
 
@@ -124,4 +128,54 @@ test "a preference neither connects nor disconnects a system" {
   shifts = european_shifts(each(tokyo, etrs89()))
   expect shifts.chain(ed50(), tokyo) fails NotConnected { from: ed50(), to: tokyo }
   expect start_in(ed50()).in_system(tokyo, shifts) fails NotConnected { from: ed50(), to: tokyo }
+}
+
+test "a preference doesn't make a chain longer" {
+  (pairs, chain) = each(
+    ("ap pz az", "az"),
+    ("ab bz ap pq qz", "abz"),
+    ("ab bc cz ap pq qr rz", "abcz"),
+    ("ab bc cz bp", "abcz"),
+    ("ab bc cz pq", "abcz"),
+  )
+
+  var registry = registry_of(pairs.words().list())
+  registry.prefer(sphere("p"))
+  expect letters(registry, "a", "z") == chain
+}
+
+test "each side of the preferred system breaks its own tie" {
+  var registry = registry_of(["xb", "xc", "cp", "bp", "pz"])
+  expect letters(registry, "x", "z") == "xbpz"
+  expect letters(registry, "x", "p") == "xcp"
+  registry.prefer(sphere("p"))
+  expect letters(registry, "x", "z") == "xcpz"
+  expect letters(registry, "z", "x") == "zpcx"
+}
+
+test "a preference picks among the shortest chains, and otherwise changes nothing" (
+  pairs: List<(Node, Node)>,
+) {
+  systems = node_systems()
+  var plain = Registry()
+  for (a, b) in pairs {
+    plain.register(systems[a], systems[b], Shift {}) catch Conflict(_) {}
+  }
+
+  var registry = copy plain
+  for via in systems + [sphere("0", 2.0), sphere("unregistered")] {
+    registry.prefer(via)
+    for from in systems {
+      for to in systems {
+        usual = plain.chain(from, to) catch NotConnected(report) {
+          expect registry.chain(from, to) fails report
+          continue
+        }
+
+        through = (plain.chain(from, via) + plain.chain(via, to)[1..]) catch _ { List<System>() }
+        expect registry.chain(from, to) == if through.size == usual.size { through } else { usual }
+        expect registry.chain(to, from) == registry.chain(from, to).reversed()
+      }
+    }
+  }
 }
