@@ -10,12 +10,15 @@ const old_systems = 1000
 
 fn system(name: Str) -> System { System(name, Ellipsoid(6378137.0, 1.0 / 298.257223563)) }
 
+fn old_name(code: Int) -> Text { "Old {code}" }
+
 fn link(edit shifts: Registry, from: Str, to: Str) {
   shifts.register(system(from), system(to), Shift { translation: [1.0, 2.0, 3.0] })
 }
 
-// Two registries that differ only in how many old systems they have.
-data Registries { small: Registry, large: Registry }
+// Two registries that differ only in how many old systems they have. In the large one, each of
+// `hubs` has a shift to every old system.
+data Registries { small: Registry, large: Registry, hubs: List<Text> }
 
 fn Registries.prefer(edit self, name: Str) {
   @small.prefer(system(name))
@@ -69,7 +72,7 @@ fn Registries.check(self, names: [Str], steps: F64) {
 fn registries(hubs: [Str], pairs: [(Str, Str)]) -> Registries {
   var small = Registry(), large = Registry()
   for code in 0..old_systems {
-    for hub in hubs { link(edit large, "Old {code}", hub) }
+    for hub in hubs { link(edit large, old_name(code), hub) }
   }
 
   for (from, to) in pairs {
@@ -77,7 +80,7 @@ fn registries(hubs: [Str], pairs: [(Str, Str)]) -> Registries {
     link(edit large, from, to)
   }
 
-  Registries { small, large }
+  Registries { small, large, hubs: hubs.map(hub => "{hub}") }
 }
 
 fn check_from_one_hub_through_another() {
@@ -145,46 +148,46 @@ fn check_preferences_off_a_chain_of_three() {
   }
 }
 
-// Names that sort on both sides of the old systems', and the last of those.
-const drawn_names: List<Text> = ["A", "B", "C", "D", "Old 999", "W", "X", "Y", "Z"]
+// The one old system that's drawn, and so is in the small registry too. It stands for them all.
+const last_old_name = old_name(old_systems - 1)
 
-// Draws shifts in any order. A system that gets one to the last old system is a hub, since in the
-// large registry it gets one to each of them.
+// These sort on both sides of the old systems' names.
+const drawn_names: List<Text> = ["A", "B", "C", "D", last_old_name, "W", "X", "Y", "Z"]
+
+// Draws shifts in any order. A system that gets one to an old system is made a hub.
 fn draw_registries(seed: Int) -> Registries {
-  var rng = random.new(seed), both = Registries { small: Registry(), large: Registry() }
+  var rng = random.new(seed), both = Registries { small: Registry(), large: Registry(), hubs: [] }
   for _ in 0..rng.between(6, 16) {
     [from, to] = rng.sample(drawn_names, 2) else panic("two were drawn")
     link(edit both.small, from, to) catch Conflict(_) { continue }
-    if from == "Old 999" or to == "Old 999" {
-      hub = if from == "Old 999" { to } else { from }
-      for code in 0..old_systems - 1 { link(edit both.large, "Old {code}", hub) }
-    }
-
+    if from == last_old_name { both.make_hub(to) }
+    if to == last_old_name { both.make_hub(from) }
     link(edit both.large, from, to)
   }
 
   both
 }
 
+// Gives a system its shifts to the old systems that aren't drawn.
+fn Registries.make_hub(edit self, name: Str) {
+  for code in 0..old_systems - 1 { link(edit @large, old_name(code), name) }
+  @hubs.push(name)
+}
+
 // Whether README.md says that this chain is quick.
-fn is_promised(shifts: Registry, chain: [System]) -> Bool {
+fn Registries.is_promised(self, chain: [System]) -> Bool {
   (from, to) = (chain[0], chain[chain.size - 1])
   match chain.size - 1 {
     0 | 1 => true
-    2 => not (is_hub(shifts, from) and is_hub(shifts, to))
-    3 => not is_at_a_hub(shifts, if from.name < to.name { from } else { to })
+    2 => not (@hubs.has(from.name) and @hubs.has(to.name))
+    3 => not @is_at_a_hub(if from.name < to.name { from } else { to })
     else => false
   }
 }
 
-fn is_hub(shifts: Registry, candidate: System) -> Bool {
-  shifts.has_shift(candidate, system("Old 999"))
-}
-
 // Whether it's a hub, or has a shift to one.
-fn is_at_a_hub(shifts: Registry, end: System) -> Bool {
-  is_hub(shifts, end)
-    or drawn_names.any(name => shifts.has_shift(end, system(name)) and is_hub(shifts, system(name)))
+fn Registries.is_at_a_hub(self, end: System) -> Bool {
+  @hubs.any(hub => hub == end.name or @small.has_shift(end, system(hub)))
 }
 
 fn check_promised_chains(both: Registries, seed: Int) {
@@ -192,7 +195,7 @@ fn check_promised_chains(both: Registries, seed: Int) {
   for from in systems {
     for to in systems {
       chain = both.small.chain(from, to) catch NotConnected(_) { continue }
-      if not is_promised(both.small, chain) { continue }
+      if not both.is_promised(chain) { continue }
       if not both.is_quick(shifts => shifts.chain(from, to).size == chain.size) {
         Log.line("seed {seed}: {chain.map(step => step.name)}")
         panic("a chain that should be quick is slow")
