@@ -54,8 +54,6 @@ None.
 - The `limit` of `geodesic_to` or `route_to` applies to each of its iterations: the target's
   latitude, if it has to change systems, and then the geodesic. That of `waypoints` applies to each
   waypoint. `NotSettled` says which one it was.
-- For `geodesic_to`, as for a route, a target in another system is shifted at its own height, and
-  then counts as the surface point beneath it.
 - A route's length is 0 only from a point to itself. If it would round to 0 between two others, it's
   the smallest float above 0, so that each end has a distance of its own.
 - A leg's length is the route's divided by the number of legs, as floats divide. So a spacing of

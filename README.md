@@ -1,7 +1,12 @@
 # ellipsoid
-A Stet package for positions on any flattened globe. It converts among latitude and height, planet-centered coordinates and local east-north-up frames, shifts positions between reference systems, finds surface distances and bearings by Vincenty's iteration, and plans and follows a route between any two places.
+This Stet package works with positions on any flattened globe, such as the Earth. It converts among latitude and height, planet-centered coordinates and local east-north-up frames. It also finds how one place looks from another, how far apart they are over the surface, and what route joins them.
 
-Add it with `stet add PATH_TO_THIS_FOLDER geo/ellipsoid`, and then:
+Every position belongs to a reference system, such as WGS 84. Positions in different systems are only compared once you've registered shifts that connect the systems.
+
+[Proofs](#whats-proved) cover which shifts are used, when a call is refused and what a result says about itself. They don't cover the arithmetic, so the accuracy of every number is [only tested](#whats-only-tested). Limits and edge cases are in [the fine print](#the-fine-print).
+
+## Getting started
+Add the package with `stet add PATH_TO_THIS_FOLDER geo/ellipsoid`. This program sights and measures from Geneva to Mont Blanc, whose position is in another system.
 
 ```stet
 import geo/ellipsoid { Ellipsoid, Geographic, NotSettled, Registry, Shift, System }
@@ -57,26 +62,8 @@ Angles are in degrees, and lengths are in the unit of the radius. Bearings and a
 
 A comparison is made in the system of the observer, origin or start. Within one system, you can leave out its `shifts`.
 
-A `Shift` is a seven-parameter Helmert transformation of the centered coordinates, and works both ways. It has a `translation`, `rotation_arcseconds` and `scale_ppm`, all zero by default. Rotations have the "position vector" signs, so negate any that are published as "coordinate frame". The three angles make one true rotation, about the axis that they form, where published shifts assume a small-angle matrix. On the Earth, the two differ by up to 2 mm for a turn of 5 arcseconds, 3 cm for 20 and 27 cm for 60.
-
-Each call searches for its chain anew. These chains are about as quick in a large registry as in a small one, whatever you prefer, where a hub is a system with many shifts, such as WGS 84:
-- A direct shift.
-- Two shifts, unless both ends are hubs. They take time for each shift of the end that has fewer.
-- Three shifts, unless the end whose name sorts first is a hub or has a shift to one, even one that isn't on the chain. The search starts from that end.
-
-Any other chain can take time for every registered shift, so to move millions of points along one, register just its shifts.
-
-When a conversion works out a latitude and longitude, a point counts as on the polar axis if it's within 1e-14 of the radius from it, or of its distance from the center if that's greater. On the Earth's surface, that's 64 nanometers. It gets longitude 0 and a latitude of exactly 90, or -90 south of the equator's plane. So up to a flattening of 0.9, a pole comes back as a pole from a frame on the surface, or from a system that's placed nearby. That covers a chain of up to 30 shifts that each turn by at most a degree, or up to 5 with any turns. A longer chain can still lose it, and so can a frame as far away as the Moon, or a shift of almost exactly the tolerance, if it's within only the other system's. Centered and local coordinates are never adjusted, and nor is a latitude and longitude that you give for a point near the axis.
-
-The greatest depth at a latitude is where its normal meets the equator's plane: radius × (1 - e²) / √(1 - e² sin² latitude), where e² is the eccentricity squared. On the Earth, that's over 6,335 km. A height that's deeper by more than 1e-14 of the radius fails with `Invalid.depth`, and one that's accepted and reaches the axis, as at a sphere's center, gets longitude 0. Centered and local coordinates may be anywhere inside the globe. Right at the greatest depth, a northern and a southern surface point are equally near, so a conversion may give either latitude, and a geodesic from another system may end at either.
-
-In working out a view's elevation and azimuth, each of east, north and up counts as 0 if its size is at most 1e-14 of the largest of the radius, the size of the observer's height, and the range. That goes for both `look_at` and `local.view()`, and it changes no range or local coordinate. So a target due north has azimuth 0, one straight overhead or underfoot has azimuth 0 and elevation 90 or -90, and your own place has 0 for both. Geodesics and routes have no such rule. A bearing between points that are only nanometers apart means nothing, since rounding decides it.
-
-A position that goes to another form or system and back is where it was, to within rounding and two limits. Working out a latitude can move a point onto the axis from within its tolerance. It can also move any point by about 3e-16 / (1 - flattening) of the radius, because the flattening has no cap, and a latitude in degrees is too coarse for the faces of an extremely flat globe. That's 3e-14 at a flattening of 0.99, 3e-9 at 1 - 1e-7, and most of the radius at the flattest.
-
-Rounding adds up along a chain. Near the Earth's surface, a round trip returns to within 20 nanometers along up to 4 shifts that each turn by at most a degree. Each further shift can add about 2 nanometers, and one with a large turn about 12.
-
-| Failure | When |
+## When a call fails
+| Failure | When it happens |
 |-|-|
 | `NotConnected` | No chain of registered shifts connects the two systems. |
 | `NotSettled` | An iteration didn't settle within its limit. That's 1,000 steps, unless you pass `limit:` to `geodesic_to`, `route_to`, `set_out`, `waypoint_at`, `waypoints`, `to_geographic` or a Geographic's `in_system`. |
@@ -84,12 +71,12 @@ Rounding adds up along a chain. Near the Earth's surface, a round trip returns t
 | `Conflict` | A shift has the same system at both ends, its pair already has one, or a name is registered with another ellipsoid. |
 | `Overflow` | A length is too large for a 64-bit float. |
 
-"Vincenty" here means his iteration. His series are only accurate on a nearly round globe, so the package works out the integrals that they stand for, which are accurate on any.
+Expect `NotSettled` from `geodesic_to` if the points are nearly opposite. It doesn't fall back to another method, so use `route_to` for those.
 
-Expect `NotSettled` from `geodesic_to` for points that are nearly opposite, where that iteration doesn't converge. It doesn't fall back to another method, so use `route_to` for those. On the Earth, that's within about a degree of the antipode. The region grows with the flattening: it took in under 1% of sampled pairs at 0.1 (about Saturn's), 16% at 0.5 and 60% at 0.9. Above about 0.97, even two neighbors on the equator need a higher limit. Distances that do settle stay accurate on such globes.
+## Shifts between systems
+A `Shift` is a seven-parameter Helmert transformation of the centered coordinates. It has a `translation`, `rotation_arcseconds` and `scale_ppm`, which are all zero by default. Rotations have the "position vector" signs, so negate any that are published as "coordinate frame".
 
-## Preferring a system
-Old systems often have shifts to both WGS 84 and ETRS89, and the two ways can land meters apart. The order of registration decides between them, unless you prefer a system:
+If two systems have no shift between them, a position goes along the chain with the fewest shifts. Chains can tie. Old systems often have shifts to both WGS 84 and ETRS89, and the two chains can land meters apart. The order of registration decides between them, unless you prefer a system:
 
 ```stet
 import geo/ellipsoid { Ellipsoid, Registry, Shift, System }
@@ -117,15 +104,11 @@ That prints:
     ED50, WGS 84, OSGB36
     ED50, ETRS89, OSGB36
 
-If one of the shortest chains passes through the preferred system, every conversion and comparison goes through it: by the usual chain to it, and then by the usual chain from it. Otherwise, or if it's one of the two ends, the chain is the usual one, as with no preference.
-
 **A preference never makes a chain longer.** If you also registered a shift straight from ED50 to OSGB36, that would be used. To go through ETRS89 anyway, convert to it first, as in `position.in_system(etrs89, shifts).in_system(osgb36, shifts)`.
 
-A new registry has no preference, and a later one replaces an earlier one. You may prefer any system at any time, even before it has a shift. That doesn't register it or take its name, and both its name and its ellipsoid have to match.
-
-With a preference, a chain takes up to three searches. If it has three shifts and neither end is a hub, the extra ones take no longer in a large registry. One of four shifts or more can take time for every registered shift, even if it's quick with no preference.
-
 ## Routes and waypoints
+A route is the shortest way between the surface points beneath two positions. This program follows one, and then sets out on a bearing.
+
 ```stet
 import geo/ellipsoid { Ellipsoid, Geographic, System }
 
@@ -154,44 +137,37 @@ That prints:
     5555409 m: 40.64, -73.78 on 231.4
     1,000 km out: 53.40, -14.84
 
-**Which to use.** Use `route_to` if you need points along the way, or an answer for every pair, including nearly opposite ones. Use `geodesic_to` if you want Vincenty's iteration itself, and can handle its refusals. Where both answer, their lengths agree to 1e-12 of the radius. To go somewhere on a bearing, use `set_out` and not a local frame, which is flat.
+Use `route_to` if you need points along the way, or an answer for every pair of places. Use `geodesic_to` if you want Vincenty's iteration itself, and can handle its refusals. To go somewhere on a bearing, use `set_out` and not a local frame, which is flat.
 
-**Routes.** A route is the shortest way between the surface points beneath two positions. A target in another system is shifted first, at its own height. If two ways tie, the route is the one that sets out northward. Exactly opposite points, and a point and itself, get the bearings that `geodesic_to` gives. `waypoint_at` takes any distance from 0 to the length. The waypoints at those two ends have exactly the start's and the target's latitude and longitude, and the initial and final bearings.
-
-**Spacing.** `waypoints` cuts a route into the fewest equal legs that are no longer than the spacing, and at least one. It gives both ends. The spacing has to be finite and more than 0, and need at most 1,000,000 legs. That many take about 5 seconds on the Earth or 35 at a flattening of 0.9, and about 150 MB if the system's name has up to 16 bytes. Each waypoint holds two copies of the name, so for a longer one add up to 3 MB for each of its bytes. That comes to about 210 MB for 42 bytes, and 1.4 GB for 600.
-
-**Setting out.** The bearing may be any finite number, and the distance up to 1,000 radii either way, so it can go round and round. A negative distance goes backward, and the waypoint's bearing still points forward. Distance 0 gives exactly the start's latitude and longitude.
-
-**Poles.** A waypoint that's worked out within the polar axis's tolerance is a pole, with longitude 0. Bearings there are as on longitude 0, both leaving and arriving. So one who reaches the north pole along longitude 50 is on bearing 310.
-
-**Accuracy.** Up to a flattening of 0.9, no way is shorter than a route by more than 1e-11 of the radius, and setting out from any of its waypoints for the distance that's left arrives within that of its end. That takes a radius above about 1e-312, since smaller floats have too few digits. Flatter globes have routes too, but waypoints lose digits there. For each radius traveled, one can be off by about 1e-15 / (1 - flattening) of the radius, as well as the axis's tolerance and what a latitude loses.
+- `waypoint_at` takes any distance from 0 to the route's length.
+- `waypoints` cuts a route into the fewest equal legs that are no longer than the spacing, and at least one. It gives both ends. The spacing has to be finite and more than 0, and need at most 1,000,000 legs.
+- `set_out` takes any finite bearing, and a distance of up to 1,000 radii either way, so it can go round and round. A negative distance goes backward, and the waypoint's bearing still points forward.
 
 ## What's proved
-The proofs cover which shifts are used, when a call is refused and what a result says about itself. They don't cover the arithmetic, so that a position, a distance or a bearing is accurate is only tested.
 
-**Systems and shifts**
+### Systems and shifts
 - No call converts or compares across two systems unless registered shifts connect them, and none fails with `NotConnected` if they do.
 - Whatever you prefer, a chain is made of registered shifts, no chain is shorter, and the way back is its reverse. Finding a chain never hangs or panics. How long it takes isn't proved.
-- If one of the shortest chains passes through the preferred system between its ends, the chain is the usual one to that system, and then the usual one from it. Otherwise it's the usual one, as with no preference. Which chain is the usual one, when several tie, is only tested.
+- A preference picks the chain just as [Ties between chains](#ties-between-chains) says. Which chain is the usual one, when several tie, is only tested.
 - A new registry has no preference. Setting or clearing one changes no shift, takes no name and leaves the same systems connected. Registering a shift leaves the preference as it was.
 - Every call that crosses between systems takes the position through each shift of the chain that `shifts.chain` gives, once and in order.
 - Registering a shift links that pair of systems and no other, by your shift one way and its inverse the other. That the inverse undoes it is only tested. Earlier shifts stay as they were, and a refused one changes nothing.
 
-**Iterations**
+### Iterations
 - A call fails with `NotSettled` exactly when one of its iterations gives up. Each gets the limit that you passed, and keeps to it.
 - You only get a geodesic, a latitude, a route or a waypoint after its iteration has settled, unless it needs none. Those that need none are a latitude within the polar axis's tolerance or in the equator's plane, a route along a meridian, and a waypoint at distance 0 or at a route's end.
 - For a latitude or `geodesic_to`, settled means that the iteration's value is finite, and that another step would move it by at most 1 part in 10^13. It only gives up once it has taken every step that's allowed, and none has settled.
 - For a route or a waypoint, settled means that the iteration's own measure of its error is at most 1e-13. It only gives up once it has taken every step that's allowed, and none has brought that down to 1e-15. That it's the true relative error, in longitude or distance, is only tested.
 
-**Results**
+### Results
 - Each result carries the system that it was asked for in.
 - A position at latitude 90 or -90 has longitude 0, and so does one whose depth reaches the axis.
 - Centered coordinates on the axis, or within its tolerance, convert to longitude 0 and latitude 90, or -90 if z is negative. That points farther out keep their longitude is only tested.
 - No position is too deep, and a finite height is only refused if it's too deep. The formulas for which heights are too deep, and which reach the axis, are only tested.
 - Any position's own latitude, longitude and height are accepted, and make an equal position.
 
-**Routes and waypoints**
-- A bearing, a distance or a spacing is `Invalid` exactly when it's outside the ranges above, and the failure says which.
+### Following a route
+- A bearing, a distance or a spacing is `Invalid` exactly when it's outside its range, and the failure says which.
 - A waypoint is at height 0, and its `distance` is the one that you asked for. Setting out for distance 0 gives exactly the start's latitude and longitude.
 - A route's first and last waypoints have exactly the start's and the shifted target's latitude and longitude, and its initial and final bearings.
 - A route's length divided by its number of legs is never more than the spacing, and with fewer legs it would be. The list holds the start, and then what `waypoint_at` gives for the end of each leg, in order.
@@ -204,16 +180,72 @@ The prover can't follow trigonometry, so these hold because the code tests its o
 - A height that a conversion works out isn't too deep. If rounding takes it there, it becomes the greatest depth. That's only known to happen if the radius is below about 1e-309.
 
 ## What's only tested
-All of the trigonometry, and so the accuracy of every number:
+All of the trigonometry is only tested, and so is all that the fine print promises about accuracy or speed.
 - Conversions, shifts and distances match worked examples from the Ordnance Survey, the EPSG and Geoscience Australia.
-- Round trips on the Earth return to within 20 nanometers near the surface, along up to 4 shifts that each turn by at most a degree, except that a point within the axis's tolerance moves onto it. Those through centered and local coordinates are also tried on flattenings up to 0.99. Flatter globes lose digits, as described above.
-- A pole comes back as a pole from frames on the surface and from nearby systems, on flattenings up to 0.9, along up to 30 shifts that each turn by at most a degree or 5 with any turns.
+- Round trips are tried on the Earth, and through centered and local coordinates on flattenings up to 0.99. Poles come back as poles, and a waypoint within the axis's tolerance is one.
 - A depth that's accepted is the distance to the nearest point of the surface.
-- A view's range, elevation and azimuth lead back to its point, except for the parts that count as 0. Up to flattening 0.9, and for a radius above 1e-300, a target at your own longitude in your own system has azimuth exactly 0 or 180.
+- A view's range, elevation and azimuth lead back to its point, except for the parts that count as 0.
 - Distances on the Earth agree with Vincenty's series to 0.1 mm. On flatter globes, they and their bearings agree with a simulated bead that slides over the surface, and no sampled detour is shorter. On a globe as flat as a coin, they agree with straight lines across its faces and over its rim.
 - Routes and waypoints agree with the bead too, even between nearly opposite points. No sampled detour is shorter than a route, a tie sets out northward, and routes agree with `geodesic_to` and with the straight lines on a coin.
-- Every pair has a route at the default limit. Up to flattening 0.9, and for a radius above about 1e-312, setting out from a waypoint arrives within 1e-12 of the radius of the route's end.
-- A waypoint within the axis's tolerance is a pole, with its bearing as on longitude 0.
-- The chains that are called quick above are timed among 1,000 other systems, against a small registry.
+- Every pair has a route at the default limit. Setting out from a waypoint arrives at the route's end, ten times closer than [is promised](#the-accuracy-of-routes).
+- The chains that are [called quick](#the-speed-of-chains) are timed among 1,000 other systems, against a small registry.
 - Ordinary input gets an answer. No proof says which iterations settle, or that `Overflow` is kept for lengths near the largest float.
 - Extreme floats give an answer or a failure, and not a panic or a hang. The loop that integrates along a geodesic isn't proved to end.
+
+## The fine print
+
+### Large rotations
+A shift's three angles make one true rotation, about the axis that they form, where published shifts assume a small-angle matrix. On the Earth, the two differ by up to 2 mm for a turn of 5 arcseconds, 3 cm for 20 and 27 cm for 60.
+
+### Ties between chains
+The usual chain is the one that's used with no preference. If one of the shortest chains passes through the preferred system between its ends, the chain is the usual one to that system and then the usual one from it. That holds even if the usual chain between the ends already passes through it. Otherwise the chain is the usual one.
+
+A later preference replaces an earlier one. You may prefer any system at any time, even before it has a shift. That doesn't register it or take its name, and both its name and its ellipsoid have to match.
+
+### The speed of chains
+Each call searches for its chain anew, and with a preference it takes up to three searches. What can slow a search is a hub, which is a system with many shifts, such as WGS 84. Whatever you prefer, short chains are about as quick in a large registry as in a small one:
+- A direct shift is always quick.
+- Two shifts are quick unless both ends are hubs. They take time for each shift of the end that has fewer.
+- Three shifts are quick unless the end whose name sorts first is a hub or has a shift to one, even one that isn't on the chain. The search starts from that end. If neither end is a hub, a preference's extra searches take no longer in a large registry.
+
+Any other chain can take time for every registered shift, and a preference can do that to a chain of four or more that's quick without it. To move millions of points along such a chain, register just its shifts.
+
+### The polar axis
+When a conversion works out a latitude and longitude, a point counts as on the polar axis if it's within 1e-14 of the radius from it, or of its distance from the center if that's greater. This is the axis's tolerance, and on the Earth's surface it's 64 nanometers. Such a point gets longitude 0 and a latitude of exactly 90, or -90 south of the equator's plane. Centered and local coordinates are never adjusted, and nor is a latitude and longitude that you give for a point near the axis.
+
+So up to a flattening of 0.9, a pole comes back as a pole from a frame on the surface, or from a system that's placed nearby. That covers a chain of up to 30 shifts that each turn by at most a degree, or up to 5 with any turns. A longer chain can still lose it, and so can a frame as far away as the Moon, or a shift of almost exactly the tolerance, if it's within only the other system's.
+
+A waypoint that's worked out within the tolerance is a pole too. Bearings there are as on longitude 0, both leaving and arriving. So one who reaches the north pole along longitude 50 is on bearing 310.
+
+### The greatest depth
+The greatest depth at a latitude is where its normal meets the equator's plane. That's radius × (1 - e²) / √(1 - e² sin² latitude), where e² is the eccentricity squared, and on the Earth it's over 6,335 km. A height that's deeper by more than 1e-14 of the radius fails with `Invalid.depth`. One that's accepted and reaches the axis, as at a sphere's center, gets longitude 0. Centered and local coordinates may be anywhere inside the globe.
+
+Right at the greatest depth, a northern and a southern surface point are equally near. So a conversion may give either latitude, and a geodesic from another system may end at either.
+
+### Round trips
+A position that goes to another form or system and back is where it was, to within rounding and two limits. Working out a latitude can move a point onto the axis from within its tolerance. It can also move any point by about 3e-16 / (1 - flattening) of the radius, because the flattening has no cap, and a latitude in degrees is too coarse for the faces of an extremely flat globe. That's 3e-14 at a flattening of 0.99, 3e-9 at 1 - 1e-7, and most of the radius at the flattest.
+
+Rounding adds up along a chain. Near the Earth's surface, a round trip returns to within 20 nanometers along up to 4 shifts that each turn by at most a degree. Each further shift can add about 2 nanometers, and one with a large turn about 12.
+
+### Rounding in views and bearings
+In working out a view's elevation and azimuth, each of east, north and up counts as 0 if its size is at most 1e-14 of the largest of the radius, the size of the observer's height, and the range. That goes for both `look_at` and `local.view()`, and it changes no range or local coordinate.
+
+So a target straight overhead or underfoot has azimuth 0 and elevation 90 or -90, your own place has 0 for both, and a target due north has azimuth 0. Up to a flattening of 0.9, and for a radius above 1e-300, any target at your own longitude in your own system has azimuth exactly 0 or 180.
+
+Geodesics and routes have no such rule. A bearing between points that are only nanometers apart means nothing, since rounding decides it.
+
+### Where Vincenty's iteration settles
+`geodesic_to` uses Vincenty's iteration, but not his series, which are only accurate on a nearly round globe. It works out the integrals that they stand for, so a distance that settles is accurate on any globe.
+
+On the Earth, the iteration doesn't settle within about a degree of the antipode. That region grows with the flattening: it took in under 1% of sampled pairs at 0.1 (about Saturn's), 16% at 0.5 and 60% at 0.9. Above about 0.97, even two neighbors on the equator need a higher limit.
+
+### Which route you get
+A target in another system is shifted first, at its own height, for a route as for a geodesic. If two ways tie, the route is the one that sets out northward. Exactly opposite points, and a point and itself, get the bearings that `geodesic_to` gives.
+
+### The accuracy of routes
+Where `route_to` and `geodesic_to` both answer, their lengths agree to 1e-12 of the radius. Up to a flattening of 0.9, no way is shorter than a route by more than 1e-11 of the radius, and setting out from any of its waypoints for the distance that's left arrives within that of its end. That takes a radius above about 1e-312, since smaller floats have too few digits.
+
+Flatter globes have routes too, but waypoints lose digits there. For each radius traveled, one can be off by about 1e-15 / (1 - flattening) of the radius, as well as the axis's tolerance and what a latitude loses.
+
+### The cost of many waypoints
+The most legs that are allowed take about 5 seconds on the Earth, or 35 at a flattening of 0.9. They take about 150 MB if the system's name has up to 16 bytes. Each waypoint holds two copies of the name, so for a longer one add up to 3 MB for each of its bytes. That comes to about 210 MB for 42 bytes, and 1.4 GB for 600.
