@@ -2,6 +2,7 @@
 
 import vectors { Vec3, vec3 }
 import ./angles { sin_cos }
+import ./failures { Overflow }
 import ./iteration { Limit, NotSettled }
 import ./systems { Ellipsoid }
 
@@ -68,12 +69,20 @@ pub fn reaches_axis(ellipsoid: Ellipsoid, latitude: F64, height: F64) -> Bool {
   -height >= ellipsoid.radius / (1.0 - ellipsoid.eccentricity_squared() * sin * sin).sqrt()
 }
 
-// Returns the latitude of the nearest point of the surface, and the height above it, for a point
-// that's `from_axis` away from the polar axis. If two are nearest, it's the northern one.
-pub fn latitude_and_height(ellipsoid: Ellipsoid, from_axis: F64, z: F64, limit: Limit) -> (F64, F64)
-    fails NotSettled {
+pub data Coordinates { latitude: F64, longitude: F64, height: F64 }
+
+// Returns the latitude and longitude of the nearest point of the surface, and the height above it.
+// If two are nearest, it's the northern one.
+pub fn from_point(ellipsoid: Ellipsoid, point: Vec3<F64>, limit: Limit) -> Coordinates
+    fails NotSettled | Overflow {
+  (from_axis, z) = (point.x.hypot(point.y), point.z)
+  if not from_axis.is_finite() { fail Overflow {} }
   if is_within_axis_tolerance(ellipsoid, from_axis, z) {
-    return (if z < 0.0 { -90.0 } else { 90.0 }, z.abs() - ellipsoid.polar_radius())
+    return Coordinates {
+      latitude: if z < 0.0 { -90.0 } else { 90.0 },
+      longitude: 0.0,
+      height: z.abs() - ellipsoid.polar_radius(),
+    }
   }
 
   (sin_reduced, cos_reduced) = nearest_on_meridian(ellipsoid, from_axis, z.abs(), limit)
@@ -85,7 +94,11 @@ pub fn latitude_and_height(ellipsoid: Ellipsoid, from_axis: F64, z: F64, limit: 
     + (z.abs() - ellipsoid.polar_radius() * sin_reduced) * (sin_reduced / length)
 
   latitude = sin_reduced.atan2(outward).to_degrees()
-  (if z < 0.0 { -latitude } else { latitude }, height)
+  Coordinates {
+    latitude: if z < 0.0 { -latitude } else { latitude },
+    longitude: point.y.atan2(point.x).to_degrees(),
+    height,
+  }
 }
 
 // Rounding grows with the distance from the center. This close to the axis that's |z|, which unlike

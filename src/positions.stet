@@ -144,12 +144,10 @@ pub fn Centered.to_geographic(self, limit: Limit = default_limit) -> Geographic
     iteration.settle(:latitude) returned _
   }
 
-  from_axis = @x.hypot(@y)
-  if not from_axis.is_finite() { fail Overflow {} }
-  (latitude, measured) = geocentric.latitude_and_height(@system.ellipsoid, from_axis, @z, limit)
-  height = geocentric.without_overshoot(@system.ellipsoid, latitude, measured)
+  found = geocentric.from_point(@system.ellipsoid, @point(), limit)
+  height = geocentric.without_overshoot(@system.ellipsoid, found.latitude, found.height)
   if not height.is_finite() { fail Overflow {} }
-  geographic(@system, latitude, @y.atan2(@x).to_degrees(), height)
+  geographic(@system, found.latitude, found.longitude, height)
 }
 
 // Returns the same point in another system, by the chain that `shifts.chain` gives.
