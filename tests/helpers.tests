@@ -1,4 +1,3 @@
-import arrays
 import ellipsoid { Centered, Ellipsoid, Geographic, Registry, Route, Shift, System, Waypoint }
 
 pub fn wgs84() -> System { System("WGS 84", Ellipsoid(6378137.0, 1.0 / 298.257223563)) }
@@ -33,10 +32,14 @@ pub data DrawnShift { translation: [i8; 3], rotation: [i8; 3], scale: i8 }
 
 pub fn DrawnShift.in_units(self, meters: F64, arcseconds: F64, ppm: F64) -> Shift {
   Shift {
-    translation: arrays.map(@translation, units => meters * F64(units)),
-    rotation_arcseconds: arrays.map(@rotation, units => arcseconds * F64(units)),
+    translation: scaled(@translation, meters),
+    rotation_arcseconds: scaled(@rotation, arcseconds),
     scale_ppm: ppm * F64(@scale),
   }
+}
+
+fn scaled(parts: [i8; 3], unit: F64) -> [F64; 3] {
+  [unit * F64(parts[0]), unit * F64(parts[1]), unit * F64(parts[2])]
 }
 
 // Units for a drawn turn, in arcseconds. Its three angles of up to 128 units make one turn of up to
